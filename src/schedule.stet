@@ -1,0 +1,124 @@
+// Who starts in which minute, and so who stands in which box. Every change to a start time goes
+// through this module.
+
+// Minutes since the race day began. The range covers every time that a clock can show.
+pub type Minute = Int where -(1 << 40) <= it <= 1 << 40
+
+// A length of time in minutes, up to a day.
+pub type Minutes = Int where 1 <= it <= 24 * 60
+
+// A runner spends one minute in each of the `boxes`. `interval` is the least gap on one course.
+pub data Rules { boxes: Minutes, interval: Minutes }
+
+// `listed` is the time in the start list, which takes no account of holds.
+pub data Runner { bib: Text, name: Text, course: Text, listed: Minute? }
+
+pub data Start { runner: Runner, minute: Minute }
+
+// `starts` keeps the past ones too, since later runners have to keep their distance from them.
+pub type Schedule {
+  pub readonly rules: Rules,
+  pub readonly next: Minute,       // the first minute that hasn't been started
+  pub readonly delay: Minute = 0,  // what all holds have added to the listed times
+  pub readonly starts: List<Start> = [],
+}
+  // Runners on the same course are at least the interval apart.
+  claim every i, a in @starts {
+    every j, b in @starts {
+      if i != j and a.minute <= b.minute < a.minute + @rules.interval {
+        a.runner.course != b.runner.course
+      }
+    }
+  }
+  // Nobody is waiting for two starts.
+  claim every i, a in @starts {
+    every j, b in @starts {
+      if i != j and a.minute >= @next and b.minute >= @next { a.runner.bib != b.runner.bib }
+    }
+  }
+
+pub fn Schedule.new(rules: Rules, next: Minute) -> Schedule { Schedule { rules, next } }
+
+// The first minute whose runners haven't been called into a box.
+pub fn Schedule.first_uncalled(self) -> Int { @next + @rules.boxes }
+
+pub fn Schedule.runners_at(self, minute: Int) -> List<Runner> {
+  @starts.filter(start => start.minute == minute).map(start => start.runner)
+}
+
+// Returns the minute of the start that this runner is waiting for.
+pub fn Schedule.upcoming(self, bib: Str) -> Minute? {
+  claim (result is none)
+    == every start in @starts { start.minute < @next or start.runner.bib != bib }
+
+  @starts.first_where(start => start.minute >= @next and start.runner.bib == bib)?.minute
+}
+
+spec fn has_room(starts: [Start], interval: Int, course: Str, minute: Int) -> Bool {
+  every start in starts {
+    if start.runner.course == course {
+      minute <= start.minute - interval or minute >= start.minute + interval
+    }
+  }
+}
+
+fn Schedule.is_vacant(self, course: Str, minute: Minute) -> Bool {
+  claim result == has_room(@starts, @rules.interval, course, minute)
+
+  not @starts.any(start => {
+    (start.minute - minute).abs() < @rules.interval and start.runner.course == course
+  })
+}
+
+pub type Refusal = already_waiting(Minute) | passed | too_close
+
+// Gives the runner exactly this minute, or returns why not.
+pub fn Schedule.book(edit self, runner: Runner, minute: Minute) -> Refusal? {
+  claim @starts
+    == if result is none { old @starts + [Start { runner, minute }] } else { old @starts }
+  claim @next == old @next and @rules == old @rules
+
+  if @upcoming(runner.bib) is some(booked) { return :already_waiting(booked) }
+  if minute < @next { return :passed }
+  if not @is_vacant(runner.course, minute) { return :too_close }
+  @starts.push(Start { runner, minute })
+  none
+}
+
+pub data NotLate { minute: Minute }
+
+// Gives a latecomer the first vacant minute that lets them pass through every box.
+pub fn Schedule.fit(edit self, runner: Runner) -> Minute {
+  claim fails
+    == any start in old @starts { start.minute >= @next and start.runner.bib == runner.bib }
+  claim if succeeds {
+    result >= @next + @rules.boxes and every minute in @next + @rules.boxes..result {
+      not has_room(old @starts, @rules.interval, runner.course, minute)
+    }
+  }
+
+  // Nobody's start time or box changes.
+  claim if succeeds { @starts == old @starts + [Start { runner, minute: result }] }
+  claim if fails { @starts == old @starts }
+  claim @next == old @next and @rules == old @rules
+
+  if @upcoming(runner.bib) is some(booked) { fail NotLate { minute: booked } }
+
+  var minute: Minute = @first_uncalled()
+  while not @is_vacant(runner.course, minute) { minute += 1 }
+  @starts.push(Start { runner, minute })
+  minute
+}
+
+// Moves the runners forward until `next` is the minute at the line, and returns the starts that
+// this leaves behind, earliest first.
+pub fn Schedule.advance_to(edit self, next: Minute) -> List<Start> {
+  claim @starts == old @starts and @next == max(next, old @next)
+  claim is_permutation(result, @starts.filter(start => old @next <= start.minute < next))
+
+  if next <= @next { return [] }
+  var due = @starts.filter(start => @next <= start.minute < next)
+  due.sort_by(start => start.minute)
+  @next = next
+  due
+}

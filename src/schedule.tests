@@ -1,0 +1,50 @@
+import ./helpers { runner, times, usual_rules }
+
+// Minute 10 is at the line, and the blue course has runners a, b, c and so on at these minutes.
+fn blue_at(minutes: [Minute]) -> Schedule {
+  var plan = Schedule(usual_rules, 10)
+  for index, minute in minutes {
+    expect plan.book(runner("abcdef"[index..index + 1], "blue", minute), minute) is none
+  }
+
+  plan
+}
+
+test "a minute is booked only if it's to come, and vacant on the course" {
+  var plan = blue_at([12])
+  expect plan.book(runner("x", "blue"), each(11, 12, 13)) == :too_close
+  expect plan.book(runner("x", "blue"), 9) == :passed
+  expect plan.book(runner("a", "red"), 30) == :already_waiting(12)
+  expect plan.book(runner("x", "blue"), 10) is none
+  expect plan.book(runner("y", "blue"), 14) is none
+  expect plan.book(runner("z", "red"), 12) is none
+  expect times(plan) == "a@12 x@10 y@14 z@12"
+}
+
+test "latecomers fill the gaps behind the boxes, and then go last" {
+  var plan = blue_at([21, 14, 18])
+  expect plan.fit(runner("x", "blue")) == 16
+  expect plan.fit(runner("y", "blue")) == 23
+  expect plan.fit(runner("z", "red")) == 13
+}
+
+test "a runner isn't late until their start has passed" {
+  var plan = blue_at([10])
+  expect plan.fit(runner("a", "blue")) fails NotLate { minute: 10 }
+  _ = plan.advance_to(11)
+  expect plan.fit(runner("a", "blue")) == 14
+}
+
+test "a latecomer keeps the interval from a runner who has already left" {
+  var plan = Schedule(Rules { boxes: 1, interval: 5 }, 10)
+  expect plan.book(runner("a", "blue"), 10) is none
+  _ = plan.advance_to(11)
+  expect plan.fit(runner("x", "blue")) == 15
+}
+
+test "each start falls due once, in order, even if time goes back" {
+  var plan = blue_at([14, 12, 10])
+  expect plan.advance_to(14).map(start => start.minute) == [10, 12]
+  expect plan.advance_to(5).is_empty()
+  expect plan.advance_to(1 << 33).map(start => start.minute) == [14]
+}
