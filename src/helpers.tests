@@ -1,3 +1,6 @@
+import time
+import zone
+import ./race_day { RaceDay }
 import ./schedule { Minute, Rules, Runner, Schedule }
 
 pub const usual_rules = Rules { boxes: 3, interval: 2 }
@@ -9,4 +12,8 @@ pub fn runner(bib: Str, course: Str, listed: Minute? = none) -> Runner {
 // Lists every start as "bib@minute".
 pub fn times(plan: Schedule) -> Text {
   plan.starts.map(start => "{start.runner.bib}@{start.minute}").join(" ")
+}
+
+pub fn usual_day() -> RaceDay {
+  RaceDay(time.Date.of(2027, 3, 1) else panic("that's a date"), zone.Zone.new_utc())
 }

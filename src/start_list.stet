@@ -1,0 +1,63 @@
+// Reads a start list: a CSV file with the columns bib, name, course and start.
+import csv
+import unicode
+import ./race_day { RaceDay }
+import ./schedule { Runner }
+
+// The runners by bib, in the file's order.
+pub type StartList = Map<Text, Runner>
+
+pub data BadList { message: Text }
+
+const columns = ["bib", "name", "course", "start"]
+
+// One mistake refuses the whole list, since a row that was skipped would withdraw its runner.
+pub fn parse(text: Str, day: RaceDay) -> StartList {
+  read_rows(text, day) catch csv.ParseError(e) {
+    fail BadList { message: "line {e.line}: {e.kind.message()}" }
+  }
+}
+
+fn read_rows(text: Str, day: RaceDay) -> StartList {
+  var rows = csv.named_reader(text, csv.guess_separator(text))
+  rows.rename_columns(name => name.trim().lower_ascii())
+  for column in columns {
+    if not rows.names.has(column) { fail BadList { message: "there's no {column} column" } }
+  }
+
+  var runners = StartList()
+  while rows.next() {
+    if is_vacancy(rows) { continue }
+    runner = read_runner(rows, day)
+    if runners.has(runner.bib) { fail bad_row(rows, "bib {runner.bib} is listed twice") }
+    runners[runner.bib] = runner
+  }
+
+  runners
+}
+
+fn is_vacancy(rows: csv.Reader) -> Bool { cell(rows, "name").lower_ascii() is "" | "vacant" }
+
+fn read_runner(rows: csv.Reader, day: RaceDay) -> Runner {
+  for column in ["bib", "course"] {
+    if cell(rows, column).is_empty() { fail bad_row(rows, "the {column} is missing") }
+  }
+
+  start = cell(rows, "start")
+  listed = day.read_minute(start)
+  if listed is none and not start.is_empty() {
+    fail bad_row(rows, "{start} isn't a start minute, such as 10:04")
+  }
+
+  // "Blue" and "blue" have to count as one course, or their runners could start together.
+  course = unicode.upper(cell(rows, "course"))
+  Runner { bib: cell(rows, "bib"), name: cell(rows, "name"), course, listed }
+}
+
+fn cell(rows: csv.Reader, column: Str) -> Str {
+  unicode.trim(rows.get(column) else panic("the header was checked"))
+}
+
+fn bad_row(rows: csv.Reader, problem: Str) -> BadList {
+  BadList { message: "line {rows.line}: {problem}" }
+}

@@ -1,0 +1,35 @@
+import ./helpers { usual_day }
+
+fn problem(rows: Str) -> Text {
+  _ = parse("bib,name,course,start\n{rows}", usual_day()) catch e { return e.message }
+  "none"
+}
+
+test "a spreadsheet's list is read, without its vacancies" {
+  text = """
+    \u{feff}Start;Club;Name;Bib;Course
+    10:00;OK;Åsa Öberg ;7;blå
+    10:02;;Vacant;8;Blå
+    10:04;;;;Blå
+    ;SK;"Li; Wei";9; BLÅ
+    """
+  expect parse(text, usual_day()).values() == [
+    Runner { bib: "7", name: "Åsa Öberg", course: "BLÅ", listed: 600 },
+    Runner { bib: "9", name: "Li; Wei", course: "BLÅ", listed: none },
+  ]
+}
+
+expect problem("") == "none"
+expect problem("1,Ann,Blue,10:00\n1,Bo,Red,10:00") == "line 3: bib 1 is listed twice"
+expect problem(",Ann,Blue,10:00") == "line 2: the bib is missing"
+expect problem("1,Ann,,10:00") == "line 2: the course is missing"
+expect problem("1,Ann,Blue,10:00:30") == "line 2: 10:00:30 isn't a start minute, such as 10:04"
+expect problem("1,Ann,Bl").starts_with("line 2")
+expect parse("", usual_day()) fails BadList { message: "there's no bib column" }
+
+test "a damaged list is read or refused, without a panic" (position: u8, inserted: Text) {
+  text = "bib,name,course,start\n1,Ann,Blue,10:00\n2,\"B, o\",Red,24:01:00\n"
+  at = Int(position) % text.size
+  runners = parse(text[..at] + inserted + text[at + 1..], usual_day()) catch BadList(_) { return }
+  expect runners.all((bib, runner) => bib == runner.bib and not runner.course.is_empty())
+}
