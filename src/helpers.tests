@@ -2,6 +2,7 @@ import time
 import zone
 import ./race_day { RaceDay }
 import ./schedule { Minute, Rules, Runner, Schedule }
+import ./start_list { StartList }
 
 pub const usual_rules = Rules { boxes: 3, interval: 2 }
 
@@ -17,3 +18,5 @@ pub fn times(plan: Schedule) -> Text {
 pub fn usual_day() -> RaceDay {
   RaceDay(time.Date.of(2027, 3, 1) else panic("that's a date"), zone.Zone.new_utc())
 }
+
+pub fn list_of(rows: [Runner]) -> StartList { Map.of(rows, row => (row.bib, row)) }

@@ -36,6 +36,20 @@ pub type Schedule {
       if i != j and a.minute >= @next and b.minute >= @next { a.runner.bib != b.runner.bib }
     }
   }
+  // Whoever has been called keeps their minute and their course.
+  claim every method { keeps_called(old self, self) }
+
+spec fn keeps_called(before: Schedule, after: Schedule) -> Bool {
+  every was in before.starts {
+    if was.minute < before.next + before.rules.boxes {
+      any now in after.starts {
+        now.minute == was.minute
+          and now.runner.bib == was.runner.bib
+          and now.runner.course == was.runner.course
+      }
+    }
+  }
+}
 
 pub fn Schedule.new(rules: Rules, next: Minute) -> Schedule { Schedule { rules, next } }
 
@@ -121,4 +135,22 @@ pub fn Schedule.advance_to(edit self, next: Minute) -> List<Start> {
   due.sort_by(start => start.minute)
   @next = next
   due
+}
+
+// Takes out the starts of these bibs, apart from any that have been called.
+pub fn Schedule.withdraw(edit self, bibs: Set<Text>) {
+  claim @starts == (old @starts).filter(
+    start => start.minute < @next + @rules.boxes or not bibs.has(start.runner.bib)
+  )
+  claim @next == old @next and @rules == old @rules
+
+  first_uncalled = @first_uncalled()
+  @starts.retain(start => start.minute < first_uncalled or not bibs.has(start.runner.bib))
+}
+
+// Takes each runner's name from `runners`, by bib.
+pub fn Schedule.correct_names(edit self, runners: Map<Text, Runner>) {
+  for edit start in @starts {
+    if runners.get(start.runner.bib) is some(runner) { start.runner.name = runner.name }
+  }
 }
