@@ -64,3 +64,10 @@ test "a latecomer keeps their new minute when the list is read again" {
   expect refusals(edit plan, usual_rows()).is_empty()
   expect times(plan) == "a@12 b@13 c@20 a@16"
 }
+
+test "a row that's added after a hold is delayed like the others" {
+  var plan = usual_plan()
+  plan.hold_until(15)
+  expect refusals(edit plan, usual_rows() + [runner("x", "blue", 22)]).is_empty()
+  expect times(plan) == "a@17 b@18 c@25 x@27"
+}

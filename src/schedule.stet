@@ -36,8 +36,8 @@ pub type Schedule {
       if i != j and a.minute >= @next and b.minute >= @next { a.runner.bib != b.runner.bib }
     }
   }
-  // Whoever has been called keeps their minute and their course.
-  claim every method { keeps_called(old self, self) }
+  // Whoever has been called keeps their minute and their course, unless the start is held.
+  claim every method except [postpone_to, hold_until] { keeps_called(old self, self) }
 
 spec fn keeps_called(before: Schedule, after: Schedule) -> Bool {
   every was in before.starts {
@@ -153,4 +153,55 @@ pub fn Schedule.correct_names(edit self, runners: Map<Text, Runner>) {
   for edit start in @starts {
     if runners.get(start.runner.bib) is some(runner) { start.runner.name = runner.name }
   }
+}
+
+// Starts nobody before `minute`, and calls nobody forward. While the boxes would be empty anyway,
+// a hold costs no time.
+pub fn Schedule.hold_until(edit self, minute: Minute) {
+  claim @next == max(minute, old @next) and @rules == old @rules
+  claim @delay >= old @delay and is_postponed(old self, @starts, @delay - old @delay)
+
+  // Whoever is in a box stays in that box, and nobody else enters one.
+  claim every i, was in old @starts {
+    if was.minute >= old @next {
+      min(@starts[i].minute - @next, @rules.boxes) == min(was.minute - old @next, @rules.boxes)
+    }
+  }
+
+  var idle_until = minute
+  for at, start in @starts {
+    invariant idle_until <= minute
+    invariant every seen in @starts[..at] {
+      seen.minute < @next or idle_until <= @next or idle_until <= seen.minute - @rules.boxes
+    }
+
+    if start.minute >= @next {
+      idle_until = min(idle_until, max(start.minute - @rules.boxes, @next))
+    }
+  }
+
+  @next = max(@next, idle_until)
+  if minute > @next { @postpone_to(minute) }
+}
+
+// Past starts are as they were, and all others are `minutes` later.
+spec fn is_postponed(before: Schedule, after: [Start], minutes: Int) -> Bool {
+  after.size == before.starts.size and every i, was in before.starts {
+    after[i].runner == was.runner
+      and after[i].minute == was.minute + if was.minute >= before.next { minutes } else { 0 }
+  }
+}
+
+fn Schedule.postpone_to(edit self, minute: Minute) {
+  require minute > @next
+  claim is_postponed(old self, @starts, minute - old @next)
+  claim @next == minute and @delay == old @delay + minute - old @next and @rules == old @rules
+
+  shift = minute - @next
+  for edit start in @starts {
+    if start.minute >= @next { start.minute += shift }
+  }
+
+  @delay += shift
+  @next = minute
 }

@@ -48,3 +48,19 @@ test "each start falls due once, in order, even if time goes back" {
   expect plan.advance_to(5).is_empty()
   expect plan.advance_to(1 << 33).map(start => start.minute) == [14]
 }
+
+test "a hold moves everyone who is still to start, by the same amount" {
+  var plan = blue_at([10, 12, 30])
+  _ = plan.advance_to(11)
+  plan.hold_until(each(5, 11, 12))
+  plan.hold_until(14)
+  expect times(plan) == "a@10 b@15 c@33" and plan.delay == 3
+}
+
+test "a hold costs nothing until someone is due to be called" {
+  var plan = blue_at([20])
+  plan.hold_until(17)
+  expect times(plan) == "a@20"
+  plan.hold_until(19)
+  expect times(plan) == "a@22"
+}
