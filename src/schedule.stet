@@ -60,6 +60,14 @@ pub fn Schedule.runners_at(self, minute: Int) -> List<Runner> {
   @starts.filter(start => start.minute == minute).map(start => start.runner)
 }
 
+pub fn Schedule.is_waited_for(self, minute: Minute) -> Bool {
+  minute >= @next and @starts.any(start => start.minute == minute)
+}
+
+pub fn Schedule.waiting_bibs(self) -> Set<Text> {
+  Set.of(@starts.filter(start => start.minute >= @next).map(start => start.runner.bib))
+}
+
 // Returns the minute of the start that this runner is waiting for.
 pub fn Schedule.upcoming(self, bib: Str) -> Minute? {
   claim (result is none)

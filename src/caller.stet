@@ -1,0 +1,127 @@
+// The caller's decisions. It's told the time and what has happened, and uses no ports.
+import ./countdown { Beep, Countdown }
+import ./entries { Unbooked }
+import ./race_day { RaceDay, minute_of }
+import ./schedule { Rules, Schedule, Start }
+import ./signals { Answer, Awaited, BeeperId, Outcome, Signal }
+import ./start_list { StartList }
+
+// `signals` are for the report, and `notices` are for the official.
+pub data News { signals: List<Signal> = [], notices: List<Text> = [], has_changed: Bool = false }
+
+pub type Caller {
+  pub readonly day: RaceDay,
+  pub readonly plan: Schedule,
+  list: StartList,
+  beeps: Countdown,
+  last_tick: Duration,
+  awaited: Awaited? = none,
+  flagged: Set<Text> = Set(),   // the bibs that have been reported as never scheduled
+  warnings: Set<Text> = Set(),  // what's still wrong with the list, so that it's said only once
+  news: News = News {},
+}
+
+pub fn Caller.new(take day: RaceDay, rules: Rules, take list: StartList, now: Duration) -> Caller {
+  plan = Schedule(rules, minute_of(now) + 1)
+  var caller = Caller { day, plan, list, beeps: Countdown(now), last_tick: now }
+  caller.follow_list()
+  caller
+}
+
+// Returns what has happened since the last call.
+pub fn Caller.take_news(edit self) -> News { replace(edit @news, News {}) }
+
+pub fn Caller.tell(edit self, take notice: Text) { @news.notices.push(notice) }
+
+// Moves straight to `now`, however long ago the last tick was, and returns the beep to send to
+// `beepers` at once. Call it on every second, and before any other method.
+pub fn Caller.tick(edit self, now: Duration, beepers: [BeeperId]) -> Beep? {
+  claim if result is some(beep) { 0 <= now.micros() - beep.due.micros() <= 250_000 }
+
+  if now < @last_tick - 1s {
+    @tell("the clock has gone back: nothing that has passed is repeated")
+  }
+
+  @last_tick = now
+  if @awaited is some(awaited) and awaited.has_expired(now) { @settle(:no_answer) }
+
+  due = @beeps.take_due(now)
+  beep = if due is some(one) and @plan.is_waited_for(one.minute) { due } else { none }
+  @advance(now, beep, beepers)
+  beep
+}
+
+// Accounts for every start that has fallen due. Only those of `beep` can still be signaled.
+fn Caller.advance(edit self, now: Duration, beep: Beep?, beepers: [BeeperId]) {
+  minute = minute_of(now)
+  if minute < @plan.next { return }
+
+  var on_time = List<Start>()
+  for start in @plan.advance_to(minute + 1) {
+    if beep?.minute == start.minute { on_time.push(start) } else { @report([start], :stalled) }
+  }
+
+  if beepers.is_empty() {
+    @report(on_time, :no_beeper)
+  } else if not on_time.is_empty() {
+    @awaited = Awaited { minute, starts: on_time, beepers }
+  }
+
+  @follow_list()
+}
+
+pub fn Caller.hear(edit self, answer: Answer) {
+  edit awaited = @awaited else return
+  if awaited.hear(answer) is some(outcome) { @settle(outcome) }
+}
+
+// Gives up on any answer that's still to come.
+pub fn Caller.stop(edit self) { @settle(:interrupted) }
+
+fn Caller.settle(edit self, outcome: Outcome) {
+  if @awaited.take() is some(awaited) { @report(awaited.starts, outcome) }
+}
+
+fn Caller.report(edit self, starts: [Start], outcome: Outcome) {
+  @news.signals.append(signals.all_with(starts, outcome))
+  if outcome is :given { return }
+  for start in starts {
+    time = @day.show_minute(start.minute)
+    @tell("{outcome.status} start of bib {start.runner.bib} at {time}: {outcome.reason}")
+  }
+}
+
+pub fn Caller.change_list(edit self, take list: StartList) {
+  @list = list
+  @tell("the start list now has {@list.size.with_noun("runner", "runners")}")
+  waiting = @plan.waiting_bibs()
+  @follow_list()
+  for bib in waiting.difference(@plan.waiting_bibs()) { @tell("bib {bib} no longer has a start") }
+}
+
+// This also runs each minute, since a row that was refused may have become possible, or overdue.
+fn Caller.follow_list(edit self) {
+  said = replace(edit @warnings, Set())
+  for row in entries.apply(edit @plan, @list) {
+    bib = row.runner.bib
+    match row.refusal {
+      :passed => @flag_unscheduled(row)
+      :too_close => @warnings.add(
+        "bib {bib} isn't scheduled: too close to another start on {row.runner.course}"
+      )
+      :already_waiting(_) =>
+        @warnings.add("bib {bib} has been called, and keeps that start and course")
+    }
+  }
+
+  for warning in @warnings.difference(said) { @tell(warning) }
+  @news.has_changed = true
+}
+
+// Flags a listed start that passed without being called, unless its runner has had another.
+fn Caller.flag_unscheduled(edit self, row: Unbooked) {
+  bib = row.runner.bib
+  if @flagged.has(bib) or @plan.starts.any(start => start.runner.bib == bib) { return }
+  @flagged.add(bib)
+  @report([Start { runner: row.runner, minute: row.minute }], :unscheduled)
+}

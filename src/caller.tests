@@ -1,0 +1,101 @@
+import ./helpers { list_of, runner, usual_day, usual_rules }
+import ./schedule { Runner }
+
+// Minute 600 is 10:00.
+fn usual_rows() -> List<Runner> {
+  [
+    runner("a", "BLUE", 600),
+    runner("b", "RED", 601),
+    runner("c", "BLUE", 602),
+    runner("d", "BLUE", 606),
+  ]
+}
+
+fn usual_caller() -> Caller {
+  Caller(usual_day(), usual_rules, list_of(usual_rows()), 590m)
+}
+
+// Ticks on each second up to `end`, with a beeper that plays everything, and returns the beeps.
+fn Caller.run_until(edit self, end: Duration) -> List<Beep> {
+  var played = List<Beep>()
+  while @last_tick < end {
+    beep = @tick(@last_tick.round_down(1s) + 1s, [1]) else continue
+    if beep.tone is :long {
+      @hear(Answer { beeper: 1, minute: beep.minute, was_played: true })
+    }
+
+    played.push(beep)
+  }
+
+  played
+}
+
+// Lists the signals so far as "bib@minute:outcome".
+fn Caller.outcomes(self) -> Text {
+  @news.signals
+    .map(signal => "{signal.start.runner.bib}@{signal.start.minute}:{signal.outcome.name}")
+    .join(" ")
+}
+
+test "each start has its countdown, and empty minutes are silent" {
+  var caller = usual_caller()
+  expect caller.run_until(610m).size == 4 * 6
+  expect caller.outcomes() == "a@600:given b@601:given c@602:given d@606:given"
+  expect caller.take_news().notices.is_empty()
+}
+
+test "a stall's beeps are flagged and never played, and later starts keep their times" {
+  var caller = usual_caller()
+  _ = caller.run_until(599m)
+  expect caller.tick(601m + 251ms, [1]) is none
+  expect caller.run_until(603m).all(beep => beep.minute == 602)
+  expect caller.outcomes() == "a@600:stalled b@601:stalled c@602:given"
+  expect caller.take_news().notices[0] == "MISSED start of bib a at 10:00: the caller was stalled"
+}
+
+test "a stall that ends on a minute gives that minute's signal alone" {
+  var caller = usual_caller()
+  expect caller.tick(601m + 100ms, [1])?.minute == 601
+  caller.hear(Answer { beeper: 1, minute: 601, was_played: true })
+  expect caller.outcomes() == "a@600:stalled b@601:given"
+}
+
+test "a start that no beeper confirms isn't reported as given" {
+  var caller = usual_caller()
+  _ = caller.tick(600m, [])
+  _ = caller.tick(601m, [1])
+  caller.hear(Answer { beeper: 1, minute: 601, was_played: false })
+  _ = caller.tick(602m, [1])
+  _ = caller.tick(606m, [1])
+  caller.stop()
+  expect caller.outcomes() == "a@600:no_beeper b@601:skipped c@602:no_answer d@606:interrupted"
+}
+
+test "a clock that's set back starts nobody twice" {
+  var caller = usual_caller()
+  _ = caller.run_until(600m + 30s)
+  expect caller.tick(598m, [1]) is none
+  expect caller.run_until(601m).size == 6
+  expect caller.outcomes() == "a@600:given b@601:given"
+  expect caller.take_news().notices
+    == ["the clock has gone back: nothing that has passed is repeated"]
+}
+
+test "starts from before the caller began are flagged once" {
+  var caller = Caller(usual_day(), usual_rules, list_of(usual_rows()), 601m)
+  _ = caller.run_until(604m)
+  expect caller.outcomes() == "a@600:unscheduled b@601:unscheduled c@602:given"
+}
+
+test "a clash is pointed out once, and flagged if it's never mended" {
+  var caller = usual_caller(), rows = usual_rows()
+  rows[3].listed = 603
+  caller.change_list(list_of(rows))
+  _ = caller.run_until(610m)
+  expect caller.take_news().notices == [
+    "the start list now has 4 runners",
+    "bib d isn't scheduled: too close to another start on BLUE",
+    "bib d no longer has a start",
+    "MISSED start of bib d at 10:03: the time passed before the runner was scheduled",
+  ]
+}
