@@ -2,9 +2,12 @@
 import ./countdown { Beep, Countdown }
 import ./entries { Unbooked }
 import ./race_day { RaceDay, minute_of }
-import ./schedule { Rules, Schedule, Start }
+import ./schedule { Minute, Rules, Schedule, Start }
 import ./signals { Answer, Awaited, BeeperId, Outcome, Signal }
 import ./start_list { StartList }
+
+// Runners get at least this long between the end of a hold and their start.
+const notice_after_hold = 10s
 
 // `signals` are for the report, and `notices` are for the official.
 pub data News { signals: List<Signal> = [], notices: List<Text> = [], has_changed: Bool = false }
@@ -12,6 +15,7 @@ pub data News { signals: List<Signal> = [], notices: List<Text> = [], has_change
 pub type Caller {
   pub readonly day: RaceDay,
   pub readonly plan: Schedule,
+  pub readonly is_held: Bool = false,
   list: StartList,
   beeps: Countdown,
   last_tick: Duration,
@@ -37,6 +41,7 @@ pub fn Caller.tell(edit self, take notice: Text) { @news.notices.push(notice) }
 // `beepers` at once. Call it on every second, and before any other method.
 pub fn Caller.tick(edit self, now: Duration, beepers: [BeeperId]) -> Beep? {
   claim if result is some(beep) { 0 <= now.micros() - beep.due.micros() <= 250_000 }
+  claim if old @is_held { result is none }
 
   if now < @last_tick - 1s {
     @tell("the clock has gone back: nothing that has passed is repeated")
@@ -46,6 +51,11 @@ pub fn Caller.tick(edit self, now: Duration, beepers: [BeeperId]) -> Beep? {
   if @awaited is some(awaited) and awaited.has_expired(now) { @settle(:no_answer) }
 
   due = @beeps.take_due(now)
+  if @is_held {
+    @extend_hold()
+    return none
+  }
+
   beep = if due is some(one) and @plan.is_waited_for(one.minute) { due } else { none }
   @advance(now, beep, beepers)
   beep
@@ -124,4 +134,60 @@ fn Caller.flag_unscheduled(edit self, row: Unbooked) {
   if @flagged.has(bib) or @plan.starts.any(start => start.runner.bib == bib) { return }
   @flagged.add(bib)
   @report([Start { runner: row.runner, minute: row.minute }], :unscheduled)
+}
+
+pub fn Caller.hold(edit self) {
+  if @is_held { return @tell("the start is already held") }
+  @is_held = true
+  @extend_hold()
+  @announce("the start is held")
+}
+
+fn Caller.extend_hold(edit self) {
+  earliest = minute_of(@last_tick + notice_after_hold) + 1
+  if earliest <= @plan.next { return }
+  @plan.hold_until(earliest)
+  @follow_list()
+}
+
+pub fn Caller.resume(edit self) {
+  if not @is_held { return @tell("the start isn't held") }
+  @is_held = false
+  @announce("resumed: the start is {@plan.delay} min behind the list")
+}
+
+pub fn Caller.fit_latecomer(edit self, bib: Str) {
+  // Everyone keeps their start time and their box.
+  claim @plan.starts.size >= old @plan.starts.size
+    and @plan.starts[..old @plan.starts.size] == old @plan.starts
+  claim @plan.next == old @plan.next
+
+  runner = @list.get(bib) else return @tell("bib {bib} isn't in the start list")
+  minute = @plan.fit(runner) catch schedule.NotLate(booked) {
+    return @tell("bib {bib} isn't late: {@describe_place(booked.minute)}")
+  }
+
+  @announce("bib {bib} is fitted in: {@describe_place(minute)}")
+}
+
+fn Caller.describe_place(self, minute: Minute) -> Text {
+  time = @day.show_minute(minute)
+  if minute < @plan.first_uncalled() {
+    "go to box {minute - @plan.next + 1} now, and start at {time}"
+  } else {
+    "called at {@day.show_minute(minute - @plan.rules.boxes)}, to start at {time}"
+  }
+}
+
+pub fn Caller.tell_status(edit self, boards: Int, beepers: Int) {
+  state = if @is_held { "HELD" } else { "running" }
+  runners = "{@plan.delay} min behind, {@plan.waiting_bibs().size} to start"
+  devices = "{boards.with_noun("board", "boards")}, {beepers.with_noun("beeper", "beepers")}"
+  @tell("{@day.show_clock(@last_tick)} {state}, {runners}, {devices}")
+}
+
+// Tells the official of a change that has to be saved.
+fn Caller.announce(edit self, take notice: Text) {
+  @news.has_changed = true
+  @tell(notice)
 }

@@ -1,0 +1,20 @@
+// What the official can type.
+pub type Command = hold | resume | late(bib: Text) | status | quit
+
+pub const help = "the commands are: hold, resume, late BIB, status, quit"
+
+pub fn parse(line: Str) -> Command? {
+  (word, rest) = line.trim().cut(' ')
+  match (word.lower_ascii(), rest) {
+    ("hold", _) => :hold  // It's urgent, so whatever follows the word is no reason to refuse it.
+    ("resume", none) => :resume
+    ("late", some(bib)) => :late(bib.trim())
+    ("status", none) => :status
+    ("quit", none) => :quit
+    else => none
+  }
+}
+
+expect parse(each("hold", " HOLD\r", "hold for a tractor")) == :hold
+expect parse("late  A7") == :late("A7")
+expect parse(each("late", "resume at noon", "go")) is none
