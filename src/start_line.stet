@@ -1,0 +1,94 @@
+// The event loop, which connects the caller to the clock and the official.
+import sockets
+import tasks
+import ./caller { Caller, News }
+import ./commands
+import ./lines { Lines }
+import ./recorder { Backlog, Batch, Outbox }
+import ./signals
+
+type StartLine { caller: Caller, typed: Lines, has_keyboard: Bool = true, is_over: Bool = false }
+
+// Calls the start until it's told to stop. Returns whether everything was recorded.
+pub fn run(take caller: Caller) -> Bool {
+  var line = StartLine { caller, typed: Lines() }
+  with Outbox = Backlog() {
+    Outbox.post(Batch { report: signals.report_header })
+    (_, is_recorded) = tasks.all(
+      () => {
+        sockets.receive_signals([:int, :term], stops => line.call(stops))
+        Outbox.close()
+      },
+      () => recorder.record(),
+    )
+    is_recorded
+  }
+}
+
+fn StartLine.call(edit self, stops: sockets.SignalQueue) {
+  var wake_at = Clock.now()
+  while not @is_over and not tasks.is_canceled() {
+    has_keyboard = @has_keyboard
+    (input, stop, _) =
+      tasks.race(() => read_keyboard(has_keyboard), () => stops.next(), () => sleep_until(wake_at))
+
+    // What has fallen due comes first, so that nothing is decided on a time from before a stall.
+    now = Clock.now()
+    wake_at = now.round_down(1s) + 1s
+    _ = @caller.tick(@caller.day.time_at(now), [])
+
+    @take_input(input)
+    if stop is not none { @is_over = true }
+    @post_news()
+  }
+
+  @caller.stop()
+  @post_news()
+}
+
+// It sleeps for a second at most, in case the clock has been set back.
+fn sleep_until(moment: Moment) { _ = tasks.sleep((moment - Clock.now()).clamp(0s, 1s)) }
+
+fn read_keyboard(is_open: Bool) -> Stdin.read {
+  if is_open { return Stdin.read(4096) }
+  _ = tasks.sleep(forever)
+  :canceled
+}
+
+fn StartLine.take_input(edit self, input: Stdin.read) {
+  match input {
+    :ok(piece) => for line in @typed.add(piece) { @obey(line) }
+    :timed_out | :canceled => {}
+    :closed => {
+      for line in @typed.add("\n") { @obey(line) }
+      @lose_keyboard()
+    }
+    :failed(_) | :malformed => @lose_keyboard()
+  }
+}
+
+fn StartLine.lose_keyboard(edit self) {
+  @has_keyboard = false
+  @caller.tell("no more commands can be read, but the start goes on")
+}
+
+fn StartLine.obey(edit self, line: Str) {
+  if line.is_empty() or @is_over { return }
+  command = commands.parse(line) else return @caller.tell(commands.help)
+  match command {
+    :hold => @caller.hold()
+    :resume => @caller.resume()
+    :late(bib) => @caller.fit_latecomer(bib)
+    :status => @caller.tell_status(0, 0)
+    :quit => @is_over = true
+  }
+}
+
+fn StartLine.post_news(edit self) {
+  news = @caller.take_news()
+  if news == News {} { return }
+  Outbox.post(Batch {
+    report: signals.report_rows(news.signals, @caller.day),
+    notices: news.notices,
+  })
+}
