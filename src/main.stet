@@ -27,12 +27,14 @@ Call is cli.Cli
 fn call(list_path: Path, options: Call) -> u8 {
   local = zone.local(system.time_zone())
   day = RaceDay(options.date else local.to_local(Clock.now()).date, local)
-  list = start_list.parse(io.read_text(list_path), day) catch start_list.BadList(bad) {
+  contents = io.read_text(list_path)
+  list = start_list.parse(contents, day) catch start_list.BadList(bad) {
     fail error.other("{list_path.display()}: {system.unquoted_line(bad.message)}")
   }
 
   rules = Rules { boxes: options.boxes, interval: options.interval }
-  if start_line.run(Caller(day, rules, list, day.time_at(Clock.now()))) { 0 } else { 3 }
+  caller = Caller(day, rules, list, day.time_at(Clock.now()))
+  if start_line.run(caller, list_path, contents) { 0 } else { 3 }
 }
 
 fn run(command: Command) -> u8 {

@@ -1,6 +1,7 @@
 // These tests run the real main on a simulated machine.
 import server/scenarios {
-  CommandResult, HostProcess, checkpoint, run_command, start_command, wait, write_file,
+  CommandResult, HostProcess, checkpoint, remove_file, run_command, set_disk_fault, start_command,
+  wait, write_file,
 }
 
 const usual_list = """
@@ -73,5 +74,49 @@ test "a bad list stops the caller from beginning" with scenarios {
     caller = start_caller()
     expect caller.wait_for_exit(1s) == 2
     expect caller.stderr() == "start-caller: \"list.csv\": line 6: bib 1 is listed twice\n"
+  })
+}
+
+test "changes to the list are followed, and a bad or missing list is ignored" with scenarios {
+  with_list(() => {
+    caller = start_caller()
+    wait(5s)
+    write_file("list.csv", usual_list + "5,Ed,Green,09:02\n")
+    wait(5s)
+    write_file("list.csv", usual_list + "5,Ed,Green,soon\n")
+    wait(5s)
+    remove_file("list.csv")
+    wait(5s)
+    expect caller.stderr().lines().last_items(3) == [
+      "the start list now has 5 runners",
+      "keeping the last good start list: line 6: soon isn't a start minute, such as 10:04",
+      `keeping the last good start list: "list.csv": no such file or folder`,
+    ]
+
+    wait_until(2m + 1s)
+    expect report(caller) == ["09:02 MISSED 1", "09:02 MISSED 5"]
+  })
+}
+
+test "a list that's half saved withdraws nobody" with scenarios {
+  with_list(() => {
+    caller = start_caller()
+    wait(each(5s, 5.5s))
+    write_file("list.csv", "bib,name,course,start\n")
+    wait(900ms)
+    write_file("list.csv", usual_list)
+    wait(5s)
+    expect not caller.stderr().contains("start list")
+  })
+}
+
+test "a list on a share that has hung doesn't stall the caller" with scenarios {
+  with_list(() => {
+    caller = start_caller()
+    wait(5s)
+    set_disk_fault(:stalled("list.csv"))
+    wait_until(2m + 1s)
+    expect caller.stdout().ends_with("09:02,MISSED,1,Ann,BLUE,no beeper was connected\n")
+    set_disk_fault(:ok)
   })
 }

@@ -1,22 +1,31 @@
-// The event loop, which connects the caller to the clock and the official.
+// The event loop, which connects the caller to the clock, the start list and the official.
+import queue
 import sockets
 import tasks
 import ./caller { Caller, News }
 import ./commands
 import ./lines { Lines }
+import ./list_watcher { Updates }
 import ./recorder { Backlog, Batch, Outbox }
 import ./signals
 
 type StartLine { caller: Caller, typed: Lines, has_keyboard: Bool = true, is_over: Bool = false }
 
 // Calls the start until it's told to stop. Returns whether everything was recorded.
-pub fn run(take caller: Caller) -> Bool {
+pub fn run(take caller: Caller, list_path: Path, list_contents: Str) -> Bool {
+  day = copy caller.day
   var line = StartLine { caller, typed: Lines() }
-  with Outbox = Backlog() {
+  with Outbox = Backlog(), Updates = queue.Queue<list_watcher.Update>.new(1) {
     Outbox.post(Batch { report: signals.report_header })
     (_, is_recorded) = tasks.all(
       () => {
-        sockets.receive_signals([:int, :term], stops => line.call(stops))
+        sockets.receive_signals([:int, :term], stops => {
+          tasks.cancel_when(
+            () => line.call(stops),
+            () => list_watcher.watch(list_path, list_contents, day),
+          )
+        })
+
         Outbox.close()
       },
       () => recorder.record(),
@@ -29,14 +38,19 @@ fn StartLine.call(edit self, stops: sockets.SignalQueue) {
   var wake_at = Clock.now()
   while not @is_over and not tasks.is_canceled() {
     has_keyboard = @has_keyboard
-    (input, stop, _) =
-      tasks.race(() => read_keyboard(has_keyboard), () => stops.next(), () => sleep_until(wake_at))
+    (input, update, stop, _) = tasks.race(
+      () => read_keyboard(has_keyboard),
+      () => queue.pop(list_watcher.updates),
+      () => stops.next(),
+      () => sleep_until(wake_at),
+    )
 
     // What has fallen due comes first, so that nothing is decided on a time from before a stall.
     now = Clock.now()
     wake_at = now.round_down(1s) + 1s
     _ = @caller.tick(@caller.day.time_at(now), [])
 
+    if update is :ok(found) { @take_update(found) }
     @take_input(input)
     if stop is not none { @is_over = true }
     @post_news()
@@ -48,6 +62,13 @@ fn StartLine.call(edit self, stops: sockets.SignalQueue) {
 
 // It sleeps for a second at most, in case the clock has been set back.
 fn sleep_until(moment: Moment) { _ = tasks.sleep((moment - Clock.now()).clamp(0s, 1s)) }
+
+fn StartLine.take_update(edit self, update: list_watcher.Update) {
+  match update {
+    :changed(list) => @caller.change_list(list)
+    :unusable(reason) => @caller.tell("keeping the last good start list: {reason}")
+  }
+}
 
 fn read_keyboard(is_open: Bool) -> Stdin.read {
   if is_open { return Stdin.read(4096) }
