@@ -1,6 +1,7 @@
 // The caller's decisions. It's told the time and what has happened, and uses no ports.
 import ./countdown { Beep, Countdown }
 import ./entries { Unbooked }
+import ./protocol { Frame, Name }
 import ./race_day { RaceDay, minute_of }
 import ./schedule { Minute, Rules, Schedule, Start }
 import ./signals { Answer, Awaited, BeeperId, Outcome, Signal }
@@ -190,4 +191,17 @@ pub fn Caller.tell_status(edit self, boards: Int, beepers: Int) {
 fn Caller.announce(edit self, take notice: Text) {
   @news.has_changed = true
   @tell(notice)
+}
+
+// Returns what the board of a box shows now.
+pub fn Caller.frame(self, box: Int) -> Frame {
+  minute = @plan.next + box - 1
+  Frame {
+    box,
+    clock: @day.show_clock(@last_tick),
+    start: @day.show_minute(minute),
+    is_held: @is_held,
+    runners: @plan.runners_at(minute)
+      .map(runner => Name { bib: runner.bib, name: runner.name, course: runner.course }),
+  }
 }

@@ -2,10 +2,12 @@
 import cli
 import error
 import io
+import net
 import system
 import time
 import zone
 import ./caller { Caller }
+import ./devices { Devices }
 import ./race_day { RaceDay }
 import ./schedule { Minutes, Rules }
 import ./start_line
@@ -16,6 +18,7 @@ type Command =
   | call(list: cli.File, Call)  // call the start, and report its signals
 
 data Call {
+  listen: net.Address,    // where the boards and beepers connect
   boxes: Minutes = 3,     // how many boxes there are, at a minute each
   interval: Minutes = 2,  // the least minutes between runners on one course
   date: time.Date?,       // the race day, if it isn't today
@@ -33,8 +36,9 @@ fn call(list_path: Path, options: Call) -> u8 {
   }
 
   rules = Rules { boxes: options.boxes, interval: options.interval }
+  devices = Devices(net.listen(options.listen.host, options.listen.port))
   caller = Caller(day, rules, list, day.time_at(Clock.now()))
-  if start_line.run(caller, list_path, contents) { 0 } else { 3 }
+  if start_line.run(caller, devices, list_path, contents) { 0 } else { 3 }
 }
 
 fn run(command: Command) -> u8 {

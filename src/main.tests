@@ -1,7 +1,7 @@
 // These tests run the real main on a simulated machine.
 import server/scenarios {
-  CommandResult, HostProcess, checkpoint, remove_file, run_command, set_disk_fault, start_command,
-  wait, write_file,
+  CommandResult, HostProcess, checkpoint, close, remove_file, run_command, set_disk_fault,
+  start_command, wait, write, write_file,
 }
 
 const usual_list = """
@@ -18,7 +18,7 @@ fn with_list(scene: fn()) {
   scenarios.run(main, autostart: false, files: [("list.csv", usual_list)], scene)
 }
 
-fn start_caller() -> HostProcess { start_command("call list.csv") }
+fn start_caller() -> HostProcess { start_command("call list.csv --listen 127.0.0.1:8090") }
 
 // Waits until this long after 09:00.
 fn wait_until(past_nine: Duration) {
@@ -118,5 +118,39 @@ test "a list on a share that has hung doesn't stall the caller" with scenarios {
     wait_until(2m + 1s)
     expect caller.stdout().ends_with("09:02,MISSED,1,Ann,BLUE,no beeper was connected\n")
     set_disk_fault(:ok)
+  })
+}
+
+// Sends text on a named connection, and returns the lines that come back at once.
+fn send(connection: Str, text: Str) -> List<Text> {
+  write(connection, text, 300ms).map(reply => reply.body).join("").lines().map(line => copy line)
+}
+
+test "a board that reconnects is sent the present, and nothing that it missed" with scenarios {
+  with_list(() => {
+    _ = start_caller()
+    wait_until(10s + 100ms)
+    expect send("board", `{"box":2}` + "\n") == [
+      `{"show":{"box":2,"clock":"09:00:10","start":"09:02","is_held":false,`
+        + `"runners":[{"bib":"1","name":"Ann","course":"BLUE"}]}}`,
+    ]
+
+    close("board")
+    wait_until(2m + 30s + 100ms)
+    expect send("board", `{"box":2}` + "\n") == [
+      `{"show":{"box":2,"clock":"09:02:30","start":"09:04","is_held":false,`
+        + `"runners":[{"bib":"3","name":"Cy","course":"BLUE"}]}}`,
+    ]
+  })
+}
+
+test "a device that talks nonsense is turned away" with scenarios {
+  with_list(() => {
+    caller = start_caller()
+    wait(1s)
+    expect send("a", `{"box":4}` + "\n") == [`{"refused":"there's no box 4"}`]
+    expect send("b", "hello\n") == [`{"refused":"that isn't a message"}`]
+    expect send("c", "x".repeat(2000)) == [`{"refused":"that message is too long"}`]
+    expect ask(caller, "status").ends_with("0 boards, 0 beepers")
   })
 }

@@ -1,20 +1,33 @@
-// The event loop, which connects the caller to the clock, the start list and the official.
+// The event loop, which connects the caller to the clock, the start list, the devices and the
+// official.
 import queue
 import sockets
 import tasks
 import ./caller { Caller, News }
 import ./commands
+import ./devices { Devices }
 import ./lines { Lines }
 import ./list_watcher { Updates }
 import ./recorder { Backlog, Batch, Outbox }
 import ./signals
 
-type StartLine { caller: Caller, typed: Lines, has_keyboard: Bool = true, is_over: Bool = false }
+type StartLine {
+  caller: Caller,
+  devices: Devices,
+  typed: Lines,
+  has_keyboard: Bool = true,
+  is_over: Bool = false,
+}
 
 // Calls the start until it's told to stop. Returns whether everything was recorded.
-pub fn run(take caller: Caller, list_path: Path, list_contents: Str) -> Bool {
+pub fn run(
+  take caller: Caller,
+  take devices: Devices,
+  list_path: Path,
+  list_contents: Str,
+) -> Bool {
   day = copy caller.day
-  var line = StartLine { caller, typed: Lines() }
+  var line = StartLine { caller, devices, typed: Lines() }
   with Outbox = Backlog(), Updates = queue.Queue<list_watcher.Update>.new(1) {
     Outbox.post(Batch { report: signals.report_header })
     (_, is_recorded) = tasks.all(
@@ -38,7 +51,8 @@ fn StartLine.call(edit self, stops: sockets.SignalQueue) {
   var wake_at = Clock.now()
   while not @is_over and not tasks.is_canceled() {
     has_keyboard = @has_keyboard
-    (input, update, stop, _) = tasks.race(
+    (_, input, update, stop, _) = tasks.race(
+      () => @devices.wait(),
       () => read_keyboard(has_keyboard),
       () => queue.pop(list_watcher.updates),
       () => stops.next(),
@@ -50,9 +64,11 @@ fn StartLine.call(edit self, stops: sockets.SignalQueue) {
     wake_at = now.round_down(1s) + 1s
     _ = @caller.tick(@caller.day.time_at(now), [])
 
+    @devices.take_events(edit @caller)
     if update is :ok(found) { @take_update(found) }
     @take_input(input)
     if stop is not none { @is_over = true }
+    @devices.refresh_boards(@caller)
     @post_news()
   }
 
@@ -100,7 +116,7 @@ fn StartLine.obey(edit self, line: Str) {
     :hold => @caller.hold()
     :resume => @caller.resume()
     :late(bib) => @caller.fit_latecomer(bib)
-    :status => @caller.tell_status(0, 0)
+    :status => @caller.tell_status(@devices.board_count(), 0)
     :quit => @is_over = true
   }
 }
