@@ -3,9 +3,11 @@ import cli
 import error
 import io
 import net
+import settings
 import system
 import time
 import zone
+import ./board
 import ./caller { Caller }
 import ./devices { Devices }
 import ./race_day { RaceDay }
@@ -15,7 +17,8 @@ import ./start_list
 
 // Drives the clocks, name boards and beeps of an orienteering start.
 type Command =
-  | call(list: cli.File, Call)  // call the start, and report its signals
+  | call(list: cli.File, Call)   // call the start, and report its signals
+  | board(box: Minutes, Device)  // show a box's clock and names, where box 1 is at the line
 
 data Call {
   listen: net.Address,    // where the boards and beepers connect
@@ -24,8 +27,13 @@ data Call {
   date: time.Date?,       // the race day, if it isn't today
 }
 
+data Device {
+  caller: settings.Peer,  // where the caller listens
+}
+
 Command is cli.Cli
 Call is cli.Cli
+Device is cli.Cli
 
 fn call(list_path: Path, options: Call) -> u8 {
   local = zone.local(system.time_zone())
@@ -43,8 +51,11 @@ fn call(list_path: Path, options: Call) -> u8 {
 
 fn run(command: Command) -> u8 {
   match command {
-    :call(list, options) => call(list.path(), options)
+    :call(list, options) => return call(list.path(), options)
+    :board(box, device) => board.run(device.caller, box)
   }
+
+  0
 }
 
 fn main() -> u8 {
