@@ -1,10 +1,13 @@
 // The caller's connections to its devices. None of them can hold up another.
+import clock
 import conns { Conns }
 import json
 import net
 import ./caller { Caller }
+import ./countdown { Beep }
 import ./lines { Lines }
-import ./protocol { Frame, ToCaller, ToDevice }
+import ./protocol { BeeperTime, Frame, Order, ToCaller, ToDevice }
+import ./signals { Answer, BeeperId }
 
 const max_message_bytes = 1024
 
@@ -15,7 +18,10 @@ const limits = conns.Limits {
   write_timeout: 10s,
 }
 
-type Role = unknown | board(box: Int, shown: Frame?)
+type Role =
+  | unknown
+  | board(box: Int, shown: Frame?)
+  | beeper(time: BeeperTime, heard_at: MonotonicTime)
 
 type Device { received: Lines, role: Role = :unknown }
 
@@ -31,6 +37,10 @@ pub fn Devices.new(take listener: net.Conn) -> Devices {
 }
 
 pub fn Devices.board_count(self) -> Int { @by_id.count((_, device) => device.role is :board(_, _)) }
+
+pub fn Devices.beepers(self) -> List<BeeperId> {
+  @by_id.filter_map((id, device) => if device.role is :beeper(_, _) { id } else { none })
+}
 
 // Writes what has been sent, and waits until there's something for `take_events`.
 pub fn Devices.wait(edit self) { @links.wait_and_accept([@listener.id()]) }
@@ -75,6 +85,13 @@ fn Devices.take_message(edit self, id: Int, message: ToCaller, edit caller: Call
       if device.role is :unknown { caller.tell("the board of box {box} is connected") }
       device.role = :board(box, none)
     }
+    :clock(time) => {
+      if device.role is :unknown { caller.tell("a beeper is connected") }
+      device.role = :beeper(time, Clock.monotonic())
+      _ = @links.send(id, ToDevice.alive.line())
+    }
+    :played(minute) => caller.hear(Answer { beeper: id, minute, was_played: true })
+    :skipped(minute) => caller.hear(Answer { beeper: id, minute, was_played: false })
   }
 }
 
@@ -89,6 +106,7 @@ fn Devices.disconnect(edit self, id: Int, edit caller: Caller) {
   match device.role {
     :unknown => {}
     :board(box, _) => caller.tell("the board of box {box} is DISCONNECTED")
+    :beeper(_, _) => caller.tell("a beeper is DISCONNECTED")
   }
 }
 
@@ -101,4 +119,26 @@ pub fn Devices.refresh_boards(edit self, caller: Caller) {
     if shown == frame or @links.unsent_bytes(id) > 0 { continue }
     if @links.send(id, ToDevice.show(frame).line()) is :queued { device.role = :board(box, frame) }
   }
+}
+
+// A beeper that can't be sent the order won't answer, and the report then says so.
+pub fn Devices.send_beep(edit self, beep: Beep, caller: Caller) {
+  for id, device in @by_id {
+    :beeper(time, heard_at) = device.role else continue
+
+    // The beeper's clock has reached at least this. It's worked out before the race time is read,
+    // so that a stall in between, like any delay on the network, can only make `until` earlier.
+    beeper_time = time + clock.since(heard_at).ms()
+    until = deadline(beep, caller.day.time_at(Clock.now()), beeper_time)
+    _ = @links.send(id, ToDevice.beep(Order { minute: beep.minute, tone: beep.tone, until }).line())
+  }
+}
+
+// Returns the last reading of a beeper's clock at which the beep is on time, if it reads
+// `beeper_time` at the race time `now`. A reading lasts for a whole millisecond.
+fn deadline(beep: Beep, now: Duration, beeper_time: Int) -> Int {
+  claim now.micros() + (result + 1 - beeper_time) * 1000 <= beep.due.micros() + 250_000
+
+  micros_left = beep.due.micros() + countdown.tolerance.micros() - now.micros()
+  beeper_time + micros_left.floor_div(1000) - 1
 }

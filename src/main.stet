@@ -7,6 +7,7 @@ import settings
 import system
 import time
 import zone
+import ./beeper
 import ./board
 import ./caller { Caller }
 import ./devices { Devices }
@@ -19,6 +20,7 @@ import ./start_list
 type Command =
   | call(list: cli.File, Call)   // call the start, and report its signals
   | board(box: Minutes, Device)  // show a box's clock and names, where box 1 is at the line
+  | beeper(Device)               // play the beeps on this terminal's bell
 
 data Call {
   listen: net.Address,    // where the boards and beepers connect
@@ -53,6 +55,7 @@ fn run(command: Command) -> u8 {
   match command {
     :call(list, options) => return call(list.path(), options)
     :board(box, device) => board.run(device.caller, box)
+    :beeper(device) => beeper.run(device.caller)
   }
 
   0

@@ -1,8 +1,10 @@
 // These tests run the real main on a simulated machine.
+import json
 import server/scenarios {
-  CommandResult, HostProcess, checkpoint, close, remove_file, run_command, set_disk_fault,
-  start_command, wait, write, write_file,
+  CommandResult, HostProcess, checkpoint, close, listen_at, move_clock, remove_file, run_command,
+  set_disk_fault, start_command, wait, write, write_file,
 }
+import ./protocol
 
 const usual_list = """
   bib,name,course,start
@@ -200,5 +202,72 @@ test "a board that loses the caller says so, and comes back by itself" with scen
     expect screen(display) == "1 09:02:12 Start at 09:03 2 Bo RED"
     expect not display.stdout().contains("Ann")
     expect start_board(4).wait_for_exit(1s) == 2
+  })
+}
+
+fn start_beeper() -> HostProcess { start_command("beeper --caller 127.0.0.1:8090") }
+
+// Returns the word that was printed with each ring of the bell.
+fn rings(bell: HostProcess) -> Text {
+  bell.stdout().lines().map(line => line.cut('\u{7}').1 else "silence").join(" ")
+}
+
+const one_start = "beep beep beep beep beep GO"
+
+test "a start is given by every beeper, and reported once" with scenarios {
+  with_list(() => {
+    caller = start_caller()
+    bells = [start_beeper(), start_beeper()]
+    wait_until(2m - 100ms)
+    expect report(caller).is_empty() and not rings(bells[0]).contains("GO")
+    wait(350ms)
+    expect bells.map(rings) == [one_start, one_start]
+    wait(5s)
+    expect report(caller) == ["09:02 given 1"]
+  })
+}
+
+test "beeps that the clock jumps past are flagged, and not played" with scenarios {
+  with_list(() => {
+    caller = start_caller()
+    bell = start_beeper()
+    wait(10s)
+    move_clock(3m)
+    wait_until(4m + 1s)
+    expect rings(bell) == one_start
+    expect report(caller) == ["09:02 MISSED 1", "09:03 MISSED 2", "09:04 given 3"]
+  })
+}
+
+test "a deadline is on the beeper's own clock, and its answer decides the report" with scenarios {
+  (answer, row) = each(
+    (`{"played":542}`, "09:02 given 1"),
+    (`{"skipped":542}`, "09:02 MISSED 1"),
+    (`{"played":541}`, "09:02 UNCONFIRMED 1"),
+  )
+  with_list(() => {
+    caller = start_caller()
+    wait_until(2m - 500ms)
+    expect send("beeper", `{"clock":7000}` + "\n") == [`"alive"`]
+    wait(500ms)
+    order = json.parse(send("beeper", "")[0])
+    expect order.at("beep").at("minute").int() == 542
+    expect 7730 <= order.at("beep").at("until").int() < 7750
+    _ = send("beeper", answer + "\n")
+    wait(4s)
+    expect report(caller) == [row]
+  })
+}
+
+test "a beeper skips an order that was held up on its way" with scenarios {
+  (delay, answer, rung) = each((0s, `{"played":542}`, "GO"), (1s, `{"skipped":542}`, ""))
+  with_list(() => {
+    listen_at("caller", 8090)
+    bell = start_beeper()
+    until = json.parse(send("caller", "")[0]).at("clock").int() + 1000
+    wait(delay)
+    order = protocol.ToDevice.beep(protocol.Order { minute: 542, tone: :long, until })
+    expect send("caller", order.line()).has(answer)
+    expect rings(bell) == rung
   })
 }

@@ -62,7 +62,8 @@ fn StartLine.call(edit self, stops: sockets.SignalQueue) {
     // What has fallen due comes first, so that nothing is decided on a time from before a stall.
     now = Clock.now()
     wake_at = now.round_down(1s) + 1s
-    _ = @caller.tick(@caller.day.time_at(now), [])
+    due = @caller.tick(@caller.day.time_at(now), @devices.beepers())
+    if due is some(beep) { @devices.send_beep(beep, @caller) }
 
     @devices.take_events(edit @caller)
     if update is :ok(found) { @take_update(found) }
@@ -116,7 +117,7 @@ fn StartLine.obey(edit self, line: Str) {
     :hold => @caller.hold()
     :resume => @caller.resume()
     :late(bib) => @caller.fit_latecomer(bib)
-    :status => @caller.tell_status(@devices.board_count(), 0)
+    :status => @caller.tell_status(@devices.board_count(), @devices.beepers().size)
     :quit => @is_over = true
   }
 }

@@ -1,0 +1,70 @@
+// The starting beeper, which rings a terminal's bell.
+import error
+import io
+import settings
+import tasks
+import unix
+import ./countdown { Tone }
+import ./link { Link }
+import ./protocol { Order }
+
+// The caller works out each beep's deadline from the latest of these reports.
+const clock_report_interval = 500ms
+
+// A Linux console takes the bell's pitch and length from these escapes. Other terminals ignore
+// them.
+table sound(tone: Tone) -> Str {
+  :short => "\u{1b}[10;880]\u{1b}[11;120]\u{7}beep\n"
+  :long  => "\u{1b}[10;1320]\u{1b}[11;800]\u{7}GO\n"
+}
+
+// Plays the caller's beeps, and reconnects whenever it has to.
+pub fn run(caller: settings.Peer) {
+  // The bell rings only if the clock has just shown that the order is still in time.
+  claim before ring(order, _) { last read_clock returned now and now <= order.until }
+
+  var last_problem = ""
+  loop {
+    follow(caller, edit last_problem) catch error.Error(e) {
+      if "{e}" != last_problem { io.print_error("NO CONNECTION: {e}") }
+      last_problem = "{e}"
+    }
+
+    if tasks.sleep(link.retry_delay) is not :woke { return }
+  }
+}
+
+fn follow(caller: settings.Peer, edit last_problem: Text) {
+  var connection = Link.open(caller), report_at = Clock.monotonic()
+  loop {
+    if Clock.monotonic() >= report_at {
+      connection.send(:clock(read_clock()))
+      report_at = Clock.monotonic() + clock_report_interval
+    }
+
+    for message in connection.receive(clock_report_interval) {
+      if message is :beep(order) { obey(order, connection) }
+      if not last_problem.is_empty() { io.print_error("connected") }
+      last_problem.clear()
+    }
+  }
+}
+
+fn obey(order: Order, connection: Link) {
+  now = read_clock()
+  was_played = now <= order.until and ring(order, Duration.from_ms(order.until - now))
+  if order.tone is :long {
+    connection.send(if was_played { :played(order.minute) } else { :skipped(order.minute) })
+  }
+}
+
+// Returns false if the terminal won't take the bell in time, as after Ctrl-S.
+fn ring(order: Order, time_left: Duration) -> Bool {
+  tasks.limit_waits(time_left, () => {
+    io.write_stdout(sound(order.tone)) catch io.Error { reason: :canceled, .. } { return false }
+    true
+  })
+}
+
+// This clock is never set back, and it runs on while the machine sleeps.
+fn read_clock() -> Int { Process.read_clock(:since_boot) / 1_000_000 }
