@@ -3,6 +3,7 @@ import ./countdown { Beep, Countdown }
 import ./entries { Unbooked }
 import ./protocol { Frame, Name }
 import ./race_day { RaceDay, minute_of }
+import ./saved
 import ./schedule { Minute, Rules, Schedule, Start }
 import ./signals { Answer, Awaited, BeeperId, Outcome, Signal }
 import ./start_list { StartList }
@@ -10,7 +11,8 @@ import ./start_list { StartList }
 // Runners get at least this long between the end of a hold and their start.
 const notice_after_hold = 10s
 
-// `signals` are for the report, and `notices` are for the official.
+// `signals` are for the report, and `notices` are for the official. `has_changed` means that the
+// state needs saving.
 pub data News { signals: List<Signal> = [], notices: List<Text> = [], has_changed: Bool = false }
 
 pub type Caller {
@@ -31,6 +33,40 @@ pub fn Caller.new(take day: RaceDay, rules: Rules, take list: StartList, now: Du
   var caller = Caller { day, plan, list, beeps: Countdown(now), last_tick: now }
   caller.follow_list()
   caller
+}
+
+// Carries on from a saved state, and accounts for the starts that have fallen due since.
+pub fn Caller.restore(
+  take day: RaceDay,
+  take state: saved.State,
+  take list: StartList,
+  now: Duration,
+) -> Caller {
+  saved.State { plan, is_held, flagged, unanswered, .. } = take state
+  var caller = Caller { day, plan, is_held, flagged, list, beeps: Countdown(now), last_tick: now }
+  caller.report(unanswered, :interrupted)
+  if is_held {
+    caller.extend_hold()
+    caller.tell("the start is still held")
+  } else {
+    caller.report_downtime()
+  }
+
+  caller.follow_list()
+  caller
+}
+
+fn Caller.report_downtime(edit self) {
+  // The last run may have given this minute's signal and died before it could save.
+  doubtful = @plan.next
+  for start in @plan.advance_to(minute_of(@last_tick) + 1) {
+    @report([start], if start.minute == doubtful { :interrupted } else { :not_running })
+  }
+}
+
+pub fn Caller.state(self) -> saved.State {
+  unanswered = @awaited?.starts else []
+  saved.State { date: @day.date, plan: @plan, is_held: @is_held, flagged: @flagged, unanswered }
 }
 
 // Returns what has happened since the last call.
@@ -95,6 +131,7 @@ fn Caller.settle(edit self, outcome: Outcome) {
 
 fn Caller.report(edit self, starts: [Start], outcome: Outcome) {
   @news.signals.append(signals.all_with(starts, outcome))
+  @news.has_changed = true
   if outcome is :given { return }
   for start in starts {
     time = @day.show_minute(start.minute)

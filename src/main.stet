@@ -12,6 +12,7 @@ import ./board
 import ./caller { Caller }
 import ./devices { Devices }
 import ./race_day { RaceDay }
+import ./saved
 import ./schedule { Minutes, Rules }
 import ./start_line
 import ./start_list
@@ -24,6 +25,7 @@ type Command =
 
 data Call {
   listen: net.Address,    // where the boards and beepers connect
+  state: cli.File,        // a folder for this race, to carry on from after a restart
   boxes: Minutes = 3,     // how many boxes there are, at a minute each
   interval: Minutes = 2,  // the least minutes between runners on one course
   date: time.Date?,       // the race day, if it isn't today
@@ -34,7 +36,7 @@ data Device {
 }
 
 Command is cli.Cli
-Call is cli.Cli
+Call is cli.Cli { state as "--state FOLDER" }
 Device is cli.Cli
 
 fn call(list_path: Path, options: Call) -> u8 {
@@ -46,9 +48,21 @@ fn call(list_path: Path, options: Call) -> u8 {
   }
 
   rules = Rules { boxes: options.boxes, interval: options.interval }
+  folder = options.state.path()
+  io.make_folders(folder)
+  _lock = io.lock("{folder}/", 0s) catch io.Error { reason: :busy, .. } {
+    fail error.other("another caller is using {folder.display()}")
+  }
+
+  earlier = saved.load(folder, day.date, rules)
   devices = Devices(net.listen(options.listen.host, options.listen.port))
-  caller = Caller(day, rules, list, day.time_at(Clock.now()))
-  if start_line.run(caller, devices, list_path, contents) { 0 } else { 3 }
+  now = day.time_at(Clock.now())
+  caller = match earlier {
+    some(state) => Caller.restore(day, state, list, now)
+    none => Caller(day, rules, list, now)
+  }
+
+  if start_line.run(caller, devices, list_path, contents, folder) { 0 } else { 3 }
 }
 
 fn run(command: Command) -> u8 {

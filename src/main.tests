@@ -1,8 +1,8 @@
 // These tests run the real main on a simulated machine.
 import json
 import server/scenarios {
-  CommandResult, HostProcess, checkpoint, close, listen_at, move_clock, remove_file, run_command,
-  set_disk_fault, start_command, wait, write, write_file,
+  CommandResult, HostProcess, checkpoint, close, listen_at, move_clock, read_file, remove_file,
+  run_command, set_disk_fault, start_command, wait, write, write_file,
 }
 import ./protocol
 
@@ -20,7 +20,9 @@ fn with_list(scene: fn()) {
   scenarios.run(main, autostart: false, files: [("list.csv", usual_list)], scene)
 }
 
-fn start_caller() -> HostProcess { start_command("call list.csv --listen 127.0.0.1:8090") }
+fn start_caller(options: Str = "") -> HostProcess {
+  start_command("call list.csv --listen 127.0.0.1:8090 --state state {options}")
+}
 
 // Waits until this long after 09:00.
 fn wait_until(past_nine: Duration) {
@@ -269,5 +271,85 @@ test "a beeper skips an order that was held up on its way" with scenarios {
     order = protocol.ToDevice.beep(protocol.Order { minute: 542, tone: :long, until })
     expect send("caller", order.line()).has(answer)
     expect rings(bell) == rung
+  })
+}
+
+test "a restart flags the starts that it missed, and repeats none" with scenarios {
+  with_list(() => {
+    first = start_caller()
+    bell = start_beeper()
+    wait_until(2m + 5s)
+    first.signal(:kill)
+    wait_until(4m + 100ms)
+    second = start_caller()
+    wait_until(8m + 1s)
+    expect report(first) == ["09:02 given 1"]
+    expect report(second) == ["09:03 UNCONFIRMED 2", "09:04 MISSED 3", "09:08 given 4"]
+    expect rings(bell) == "{one_start} {one_start}"
+  })
+}
+
+test "whatever fails, what the official was told outlasts a restart" with scenarios {
+  with_list(() => {
+    move_clock(2m + 5s)
+    first = start_caller()
+    wait(1s)
+    simulate(() => {
+      first.type_text("late 1\n")
+      wait(100ms)
+      first.type_text("hold\n")
+      wait(500ms)
+    })
+
+    first.signal(:kill)
+    wait(1s)
+    second = start_caller()
+    wait(1s)
+    status = ask(second, "status")
+    expect second.exit_code() is none
+
+    promised = copy first.stderr().cut_text("NOT SAVED").0
+    if promised.contains("bib 1 is fitted in") {
+      expect ask(second, "late 1").contains("isn't late")
+    }
+
+    if promised.contains("the start is held") { expect status.contains("HELD") }
+  })
+}
+
+test "a disk that's full or has hung delays no beep" with scenarios {
+  with_list(() => {
+    caller = start_caller()
+    bell = start_beeper()
+    wait(5s)
+    set_disk_fault(each(:full, :stalled("state")))
+    wait_until(2m + 250ms)
+    expect rings(bell) == one_start
+    set_disk_fault(:ok)
+    wait(1s)
+    expect report(caller) == ["09:02 given 1"]
+  })
+}
+
+fn refusal(options: Str) -> Text {
+  caller = start_caller(options)
+  expect caller.wait_for_exit(1s) == 2
+  caller.stderr()
+}
+
+test "a state that's in use, another race's or damaged is refused" with scenarios {
+  with_list(() => {
+    first = start_caller()
+    wait(1s)
+    expect refusal("").contains("another caller is using")
+    _ = ask(first, "quit")
+    for options in ["--date 2027-03-02", "--interval 3"] {
+      expect refusal(options).contains("is for --date 2027-03-01 --boxes 3 --interval 2")
+    }
+
+    // This puts Cy one minute behind Ann.
+    state = read_file("state/state.json") else panic("it was saved")
+    write_file("state/state.json", state.replace(`"minute":544`, `"minute":543`))
+    expect refusal("").contains("is damaged")
   })
 }

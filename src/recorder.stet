@@ -1,9 +1,11 @@
-// Does the caller's writing in a task of its own, so that a slow reader delays no beep.
+// Does the caller's writing in a task of its own, so that a slow reader or disk delays no beep.
+import cores
 import io
 import printf
 import tasks
+import ./saved
 
-pub data Batch { report: Text = "", notices: List<Text> = [] }
+pub data Batch { report: Text = "", state: saved.State? = none, notices: List<Text> = [] }
 
 const posted = tasks.Notify.new()
 
@@ -17,6 +19,7 @@ pub fn Backlog.new() -> Backlog { Backlog {} }
 fn Backlog.post(edit self, take more: Batch) {
   var batch = @batch.take() else Batch {}
   batch.report.add(more.report)
+  if more.state is not none { batch.state = take more.state }
   batch.notices.append(take more.notices)
   @batch = batch
   posted.wake_all()
@@ -32,15 +35,29 @@ fn Backlog.is_ready(self) -> Bool { @is_closed or @batch is not none }
 fn Backlog.collect(edit self) -> Batch? { @batch.take() }
 
 // Writes what's posted until the outbox is closed, and returns whether all of it was written.
-pub fn record() -> Bool {
-  var is_report_whole = true
+pub fn record(state_folder: Path) -> Bool {
+  var is_report_whole = true, is_saved = true
   while posted.wait_until(forever, () => Outbox.is_ready()) {
     batch = Outbox.collect() else break
+
+    // In this order, a crash may repeat a row but can't lose one, and can't undo what the official
+    // has been told.
     if not write_report(batch.report) { is_report_whole = false }
+    if batch.state is some(state) { is_saved = save(state_folder, state) }
     for notice in batch.notices { say(notice) }
   }
 
-  is_report_whole
+  is_report_whole and is_saved
+}
+
+// A save that fails is made up for by the next, which comes within a minute.
+fn save(folder: Path, state: saved.State) -> Bool {
+  cores.without_blocking(() => saved.save(folder, state)) catch e {
+    say("NOT SAVED, so a restart would forget the latest changes: {e}")
+    return false
+  }
+
+  true
 }
 
 // The start goes on without its report, whose rows are then shown to the official instead.

@@ -1,5 +1,6 @@
 // Who starts in which minute, and so who stands in which box. Every change to a start time goes
 // through this module.
+import json { Json }
 
 // Minutes since the race day began. The range covers every time that a clock can show.
 pub type Minute = Int where -(1 << 40) <= it <= 1 << 40
@@ -23,6 +24,7 @@ pub type Schedule {
   pub readonly starts: List<Start> = [],
 }
   // Runners on the same course are at least the interval apart.
+  // allow(slow-guard): a schedule is read only at a restart, and holds one race.
   claim every i, a in @starts {
     every j, b in @starts {
       if i != j and a.minute <= b.minute < a.minute + @rules.interval {
@@ -31,6 +33,7 @@ pub type Schedule {
     }
   }
   // Nobody is waiting for two starts.
+  // allow(slow-guard): a schedule is read only at a restart, and holds one race.
   claim every i, a in @starts {
     every j, b in @starts {
       if i != j and a.minute >= @next and b.minute >= @next { a.runner.bib != b.runner.bib }
@@ -38,6 +41,8 @@ pub type Schedule {
   }
   // Whoever has been called keeps their minute and their course, unless the start is held.
   claim every method except [postpone_to, hold_until] { keeps_called(old self, self) }
+
+pub Schedule is Json
 
 spec fn keeps_called(before: Schedule, after: Schedule) -> Bool {
   every was in before.starts {

@@ -25,6 +25,7 @@ pub fn run(
   take devices: Devices,
   list_path: Path,
   list_contents: Str,
+  state_folder: Path,
 ) -> Bool {
   day = copy caller.day
   var line = StartLine { caller, devices, typed: Lines() }
@@ -41,7 +42,7 @@ pub fn run(
 
         Outbox.close()
       },
-      () => recorder.record(),
+      () => recorder.record(state_folder),
     )
     is_recorded
   }
@@ -127,6 +128,7 @@ fn StartLine.post_news(edit self) {
   if news == News {} { return }
   Outbox.post(Batch {
     report: signals.report_rows(news.signals, @caller.day),
+    state: if news.has_changed { @caller.state() } else { none },
     notices: news.notices,
   })
 }

@@ -5,6 +5,6 @@ set -e
 "$PROGRAM" --help | grep -q usage
 
 code=0
-"$PROGRAM" call missing.csv --listen "127.0.0.1:$PORT" 2> err || code=$?
+"$PROGRAM" call missing.csv --state state --listen "127.0.0.1:$PORT" 2> err || code=$?
 test "$code" = 2
 grep -q 'no such file or folder' err
