@@ -1,6 +1,8 @@
 // Does the caller's writing in a task of its own, so that a slow reader or disk delays no beep.
 import cores
+import exec
 import io
+import net
 import printf
 import tasks
 import ./saved
@@ -36,24 +38,25 @@ fn Backlog.collect(edit self) -> Batch? { @batch.take() }
 
 // Writes what's posted until the outbox is closed, and returns whether all of it was written.
 pub fn record(state_folder: Path) -> Bool {
+  official = Official()
   var is_report_whole = true, is_saved = true
   while posted.wait_until(forever, () => Outbox.is_ready()) {
     batch = Outbox.collect() else break
 
     // In this order, a crash may repeat a row but can't lose one, and can't undo what the official
     // has been told.
-    if not write_report(batch.report) { is_report_whole = false }
-    if batch.state is some(state) { is_saved = save(state_folder, state) }
-    for notice in batch.notices { say(notice) }
+    if not write_report(batch.report, official) { is_report_whole = false }
+    if batch.state is some(state) { is_saved = save(state_folder, state, official) }
+    for notice in batch.notices { official.say(notice) }
   }
 
   is_report_whole and is_saved
 }
 
 // A save that fails is made up for by the next, which comes within a minute.
-fn save(folder: Path, state: saved.State) -> Bool {
+fn save(folder: Path, state: saved.State, official: Official) -> Bool {
   cores.without_blocking(() => saved.save(folder, state)) catch e {
-    say("NOT SAVED, so a restart would forget the latest changes: {e}")
+    official.say("NOT SAVED, so a restart would forget the latest changes: {e}")
     return false
   }
 
@@ -61,14 +64,25 @@ fn save(folder: Path, state: saved.State) -> Bool {
 }
 
 // The start goes on without its report, whose rows are then shown to the official instead.
-fn write_report(rows: Str) -> Bool {
+fn write_report(rows: Str, official: Official) -> Bool {
   if rows.is_empty() { return true }
   io.write_stdout(rows) catch e {
-    for row in rows.lines() { say("not in the report ({e.reason}): {row}") }
+    for row in rows.lines() { official.say("not in the report ({e.reason}): {row}") }
     return false
   }
 
   true
 }
 
-fn say(notice: Str) { io.print_error(printf.replace_control_chars(notice)) }
+// Standard error. A plain print would stop every task while the terminal is paused.
+type Official { stream: net.ConnId? }
+
+fn Official.new() -> Official {
+  Official { stream: if Exec.standard_stream(:error) is :ok(stream) { stream } else { none } }
+}
+
+fn Official.say(self, notice: Str) {
+  line = printf.replace_control_chars(notice)
+  stream = @stream else return io.print_error(line)
+  _ = Net.write(stream, line + "\n")  // If this fails, there's nowhere left to say so.
+}
