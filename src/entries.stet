@@ -8,6 +8,9 @@ pub data Unbooked { runner: Runner, minute: Minute, refusal: Refusal }
 // Runners whose rows are unchanged keep their starts, so a new row never displaces one, and a
 // latecomer keeps the minute that they were fitted into.
 pub fn apply(edit plan: Schedule, list: StartList) -> List<Unbooked> {
+  // Nobody who has been called is moved.
+  claim schedule.keeps_called(old plan, plan) and plan.next == old plan.next
+
   plan.withdraw(outdated_bibs(plan, list))
   plan.correct_names(list)
 

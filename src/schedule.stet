@@ -44,7 +44,7 @@ pub type Schedule {
 
 pub Schedule is Json
 
-spec fn keeps_called(before: Schedule, after: Schedule) -> Bool {
+pub spec fn keeps_called(before: Schedule, after: Schedule) -> Bool {
   every was in before.starts {
     if was.minute < before.next + before.rules.boxes {
       any now in after.starts {
