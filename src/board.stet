@@ -4,6 +4,7 @@ import io
 import printf
 import settings
 import tasks
+import unicode
 import ./link { Link }
 import ./protocol { Frame }
 
@@ -33,7 +34,8 @@ fn screen(frame: Frame) -> Text {
   heading = if frame.is_held { "START HELD - please wait" } else { "Start at {frame.start}" }
   var text = "BOX {frame.box}    {shown(frame.clock)}\n{shown(heading)}\n\n"
   for runner in frame.runners {
-    text.add(shown("{runner.bib.pad_start(5)}  {runner.name.pad_end(28)}  {runner.course}") + "\n")
+    name = unicode.pad_end(runner.name, 28)
+    text.add(shown("{runner.bib.pad_start(5)}  {name}  {runner.course}") + "\n")
   }
 
   if frame.runners.is_empty() { text.add("  (vacant)\n") }

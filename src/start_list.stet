@@ -50,7 +50,7 @@ fn read_runner(rows: csv.Reader, day: RaceDay) -> Runner {
   }
 
   // "Blue" and "blue" have to count as one course, or their runners could start together.
-  course = unicode.upper(cell(rows, "course"))
+  course = unicode.nfc(unicode.upper(cell(rows, "course")))
   Runner { bib: cell(rows, "bib"), name: cell(rows, "name"), course, listed }
 }
 

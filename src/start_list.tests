@@ -33,3 +33,8 @@ test "a damaged list is read or refused, without a panic" (position: u8, inserte
   runners = parse(text[..at] + inserted + text[at + 1..], usual_day()) catch BadList(_) { return }
   expect runners.all((bib, runner) => bib == runner.bib and not runner.course.is_empty())
 }
+
+test "a course is the same however its accents are encoded" {
+  runners = parse("bib,name,course,start\n1,Ann,Blå,\n2,Bo,Bla\u{30a},\n", usual_day())
+  expect runners["1"].course == runners["2"].course
+}
