@@ -22,13 +22,20 @@ pub fn watch(path: Path, first_contents: Str, day: RaceDay) {
   var accepted = Reading.contents(first_contents), previous = Reading.contents(first_contents)
   while tasks.sleep(1s) is :woke {
     reading = cores.without_blocking(() => read_file(path)) catch cores.Interrupted(_) { return }
-    if reading == previous and reading != accepted {
+    if reading == previous
+        and reading != accepted
+        and not is_near_a_start(day.time_at(Clock.now())) {
       if not queue.put(updates, update_for(reading, day)) { return }
       accepted = reading
     }
 
     previous = reading
   }
+}
+
+// Applying a new draw of thousands of runners takes long enough to miss a beep.
+fn is_near_a_start(now: Duration) -> Bool {
+  now.round_down(1s).seconds().floor_mod(60) is 58 | 59 | 0
 }
 
 fn read_file(path: Path) -> Reading {

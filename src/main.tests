@@ -114,6 +114,18 @@ test "a list that's half saved withdraws nobody" with scenarios {
   })
 }
 
+test "a change to the list waits for the start beep to pass" with scenarios {
+  with_list(() => {
+    caller = start_caller()
+    wait_until(57.5s)
+    write_file("list.csv", usual_list + "5,Ed,Green,09:20\n")
+    wait_until(60.9s)
+    expect not caller.stderr().contains("5 runners")
+    wait_until(62.5s)
+    expect caller.stderr().contains("5 runners")
+  })
+}
+
 test "a list on a share that has hung doesn't stall the caller" with scenarios {
   with_list(() => {
     caller = start_caller()
