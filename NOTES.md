@@ -14,3 +14,32 @@
 5. Nobody is started or called forward during a hold, and nobody loses their place by it.
 6. Nobody is waiting for two starts at once.
 7. A display that connects is shown the present, and none of what it missed.
+
+## Other rules
+The start list
+- It's UTF-8, with commas, semicolons or tabs. Other columns are ignored, and so are rows whose name is blank or "Vacant".
+- Courses are compared without regard to case, and shown in capitals.
+- Times are whole minutes in local time on `--date`, and 24:05 is five past the next midnight. A time that the clocks show twice means the first. A runner with no time waits for `late`.
+- Listed times never include holds. The delay is added to every row, even a new one.
+- A change counts once the file has read the same twice, a second apart, and not from 2 s before a minute to 1 s after it. A list with any mistake is refused whole, and the last good one stays in force.
+- A row that's too close to another start on its course isn't scheduled. The start that's already booked wins, or else the earlier row. The official is told, and can mend the list or use `late`.
+- A listed start that passes unscheduled is reported once as missed, unless its runner has had another start.
+- A new or changed row may go straight into a box, if its minute is vacant.
+- A runner who has been called keeps that start even if their row changes or goes. A new time then becomes a second start, once the first has passed.
+
+The official
+- `late` is refused while the runner still has a start to come, and the reply says where they should be. The caller can't know who really left, so it takes the official's word after that.
+- A hold costs no time while the boxes are empty and nobody is due to be called. After `resume`, the next start is at least 10 s away.
+- A reply comes after its change is saved, or after a warning that it wasn't. A disk or an output that hangs delays the replies, the saves and the report, but not the commands, the beeps or the boards.
+
+Signals and devices
+- A minute in which nobody starts is silent. Only the long beep is reported, and a missed short one is just dropped.
+- A start is given if any beeper confirms it within 3 s.
+- A board that hears nothing for 3 s shows NO CONNECTION in place of its names.
+- At most 512 devices are connected at once, and one that sends nonsense is disconnected.
+- A clock that jumps forward counts as a stall. After one that jumps back, the caller waits for it to catch up.
+
+Restarts
+- A state folder belongs to one race, and is refused with another date, interval or number of boxes. So a restart after midnight needs `--date`.
+- A hold lasts through a restart. Otherwise the first minute that passed meanwhile is unconfirmed, and later ones are missed.
+- Each run prints the report's header. After a crash a start may be reported twice, and its first row stands.
