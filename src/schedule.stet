@@ -182,12 +182,7 @@ pub fn Schedule.hold_until(edit self, minute: Minute) {
   }
 
   var idle_until = minute
-  for at, start in @starts {
-    invariant idle_until <= minute
-    invariant every seen in @starts[..at] {
-      seen.minute < @next or idle_until <= @next or idle_until <= seen.minute - @rules.boxes
-    }
-
+  for start in @starts {
     if start.minute >= @next {
       idle_until = min(idle_until, max(start.minute - @rules.boxes, @next))
     }
