@@ -22,6 +22,7 @@ table sound(tone: Tone) -> Str {
 pub fn run(caller: settings.Peer) {
   // The bell rings only if the clock has just shown that the order is still in time.
   claim before ring(order, _) { last read_clock returned now and now <= order.until }
+  claim never uses Stdout except [ring]
 
   var last_problem = ""
   loop {

@@ -41,6 +41,7 @@ pub type Schedule {
   }
   // Whoever has been called keeps their minute and their course, unless the start is held.
   claim every method except [postpone_to, hold_until] { keeps_called(old self, self) }
+  claim every method { @rules == old @rules }
 
 pub Schedule is Json
 
