@@ -1,15 +1,58 @@
 // Brings the schedule into line with the start list, as far as the rules allow.
-import ./schedule { Minute, Refusal, Runner, Schedule }
+import ./schedule { Minute, Refusal, Runner, Schedule, has_start, is_refusal_true, is_same_entry }
 import ./start_list { StartList }
 
 // A row that the schedule doesn't follow. `minute` is the one that it asks for, after any holds.
 pub data Unbooked { runner: Runner, minute: Minute, refusal: Refusal }
+
+pub spec fn is_listed(runner: Runner, list: StartList) -> Bool {
+  list.get(runner.bib) is some(row) and is_same_entry(row, runner)
+}
+
+// The row has been given a start, which may have passed.
+pub spec fn is_booked(plan: Schedule, row: Runner) -> Bool {
+  any start in plan.starts { is_same_entry(start.runner, row) }
+}
 
 // Runners whose rows are unchanged keep their starts, so a new row never displaces one, and a
 // latecomer keeps the minute that they were fitted into.
 pub fn apply(edit plan: Schedule, list: StartList) -> List<Unbooked> {
   // Nobody who has been called is moved.
   claim schedule.keeps_called(old plan, plan) and plan.next == old plan.next
+  claim plan.delay == old plan.delay and plan.rules == old plan.rules
+
+  // Nor is anyone whose row is unchanged.
+  claim every was in old plan.starts {
+    if was.minute < plan.next + plan.rules.boxes or is_listed(was.runner, list) {
+      has_start(plan.starts, was.runner, was.minute)
+    }
+  }
+
+  // Every row with a time gets a start or is returned, and is returned only for a true reason.
+  claim every _, row in list {
+    row.listed is none or is_booked(plan, row) or any refused in result { refused.runner == row }
+  }
+
+  claim every refused in result {
+    list.get(refused.runner.bib) == refused.runner
+      and refused.runner.listed is some(listed)
+      and refused.minute == listed + plan.delay
+      and is_refusal_true(plan, refused.runner, refused.minute, refused.refusal)
+  }
+
+  // A new start is still to come, at its listed time plus the delay.
+  claim every start in plan.starts {
+    has_start(old plan.starts, start.runner, start.minute)
+      or (start.minute >= plan.next
+        and start.runner.listed is some(listed)
+        and start.minute == listed + plan.delay
+        and is_listed(start.runner, list))
+  }
+
+  // Nobody is left to be called for a row that has changed or gone.
+  claim every start in plan.starts {
+    start.minute < plan.next + plan.rules.boxes or is_listed(start.runner, list)
+  }
 
   plan.withdraw(outdated_bibs(plan, list))
   plan.correct_names(list)
@@ -29,11 +72,19 @@ pub fn apply(edit plan: Schedule, list: StartList) -> List<Unbooked> {
 }
 
 fn is_as_listed(runner: Runner, list: StartList) -> Bool {
+  claim result == is_listed(runner, list)
+
   list.get(runner.bib) is some(row) and row.course == runner.course and row.listed == runner.listed
 }
 
 // The runners who are waiting for a start that the list no longer gives them.
 fn outdated_bibs(plan: Schedule, list: StartList) -> Set<Text> {
+  claim every start in plan.starts {
+    if start.minute >= plan.next {
+      result.has(start.runner.bib) == not is_listed(start.runner, list)
+    }
+  }
+
   var bibs = Set<Text>()
   for start in plan.starts {
     if start.minute >= plan.next and not is_as_listed(start.runner, list) {
@@ -46,6 +97,8 @@ fn outdated_bibs(plan: Schedule, list: StartList) -> Set<Text> {
 
 // The runners who have been given a start for their row as it now reads, even if it has passed.
 fn settled_bibs(plan: Schedule, list: StartList) -> Set<Text> {
+  claim every bib, row in list { result.has(bib) == is_booked(plan, row) }
+
   var bibs = Set<Text>()
   for start in plan.starts {
     if is_as_listed(start.runner, list) { bibs.add(start.runner.bib) }

@@ -41,6 +41,7 @@ pub type Schedule {
   }
   // Whoever has been called keeps their minute and their course, unless the start is held.
   claim every method except [postpone_to, hold_until] { keeps_called(old self, self) }
+  claim every method except [postpone_to, hold_until] { @delay == old @delay }
   claim every method { @rules == old @rules }
 
 pub Schedule is Json
@@ -54,6 +55,17 @@ pub spec fn keeps_called(before: Schedule, after: Schedule) -> Bool {
           and now.runner.course == was.runner.course
       }
     }
+  }
+}
+
+// Whether these are the same runner, with the same course and listed time. A name may be corrected.
+pub spec fn is_same_entry(a: Runner, b: Runner) -> Bool {
+  a.bib == b.bib and a.course == b.course and a.listed == b.listed
+}
+
+pub spec fn has_start(starts: [Start], runner: Runner, minute: Int) -> Bool {
+  any start in starts {
+    start.minute == minute and is_same_entry(start.runner, runner)
   }
 }
 
@@ -82,7 +94,7 @@ pub fn Schedule.upcoming(self, bib: Str) -> Minute? {
   @starts.first_where(start => start.minute >= @next and start.runner.bib == bib)?.minute
 }
 
-spec fn has_room(starts: [Start], interval: Int, course: Str, minute: Int) -> Bool {
+pub spec fn has_room(starts: [Start], interval: Int, course: Str, minute: Int) -> Bool {
   every start in starts {
     if start.runner.course == course {
       minute <= start.minute - interval or minute >= start.minute + interval
@@ -100,8 +112,20 @@ fn Schedule.is_vacant(self, course: Str, minute: Minute) -> Bool {
 
 pub type Refusal = already_waiting(Minute) | passed | too_close
 
+// Whether this is a true reason not to give the runner that minute.
+pub spec fn is_refusal_true(plan: Schedule, runner: Runner, minute: Int, refusal: Refusal) -> Bool {
+  match refusal {
+    :already_waiting(booked) => booked >= plan.next
+      and any start in plan.starts { start.minute == booked and start.runner.bib == runner.bib }
+    :passed => minute < plan.next
+    :too_close => not has_room(plan.starts, plan.rules.interval, runner.course, minute)
+  }
+}
+
 // Gives the runner exactly this minute, or returns why not.
 pub fn Schedule.book(edit self, runner: Runner, minute: Minute) -> Refusal? {
+  claim if result is some(refusal) { is_refusal_true(self, runner, minute, refusal) }
+  claim if result is none { minute >= @next }
   claim @starts
     == if result is none { old @starts + [Start { runner, minute }] } else { old @starts }
   claim @next == old @next and @rules == old @rules
@@ -164,6 +188,11 @@ pub fn Schedule.withdraw(edit self, bibs: Set<Text>) {
 
 // Takes each runner's name from `runners`, by bib.
 pub fn Schedule.correct_names(edit self, runners: Map<Text, Runner>) {
+  claim @next == old @next and @starts.size == old @starts.size
+  claim every i, was in old @starts {
+    @starts[i].minute == was.minute and is_same_entry(@starts[i].runner, was.runner)
+  }
+
   for edit start in @starts {
     if runners.get(start.runner.bib) is some(runner) { start.runner.name = runner.name }
   }

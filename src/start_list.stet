@@ -5,7 +5,7 @@ import ./race_day { RaceDay }
 import ./schedule { Runner }
 
 // The runners by bib, in the file's order.
-pub type StartList = Map<Text, Runner>
+pub type StartList = Map<Text, Runner> where every bib, runner in it { runner.bib == bib }
 
 pub data BadList { message: Text }
 
@@ -25,7 +25,7 @@ fn read_rows(text: Str, day: RaceDay) -> StartList {
     if not rows.names.has(column) { fail BadList { message: "there's no {column} column" } }
   }
 
-  var runners = StartList()
+  var runners = Map<Text, Runner>()
   while rows.next() {
     if is_vacancy(rows) { continue }
     runner = read_runner(rows, day)
