@@ -4,6 +4,7 @@
 - **What is a vacant minute?** Taken as any minute that is at least the interval from every other start on the runner's course. Different courses may share a minute, with no limit on how many.
 - **What does a hold do to the start times?** Taken as moving everyone who is still to start by the same whole number of minutes. The delay is never made up.
 - **What becomes of runners whose beep was missed?** They are flagged, and everyone else keeps their time. They aren't given a new start unasked, since an official may have sent them off by hand.
+- **May the start list put someone into a box during a hold?** Taken as yes: rule 5 is read as being about runners who already have a start. A row that's new or changed, or whose clash the delay has cleared, goes straight to its minute, even if that's in a box.
 - **Is the interval the same on every course?** Taken as yes.
 
 ## Rules that must always hold

@@ -1,6 +1,7 @@
 // The caller's decisions. It's told the time and what has happened, and uses no ports.
 import ./countdown { Beep, Countdown }
 import ./entries { Unbooked }
+import ./promises { adds_only_listed, books_the_list, first_minute, keeps_boxes, keeps_starts }
 import ./protocol { Frame, Name }
 import ./race_day { RaceDay, minute_of }
 import ./saved
@@ -27,8 +28,34 @@ pub type Caller {
   warnings: Set<Text> = Set(),  // what's still wrong with the list, so that it's said only once
   news: News = News {},
 }
+  // The schedule keeps up with the start list, and has nothing else but latecomers.
+  claim every pub method {
+    if books_the_list(old @plan, old @list) { books_the_list(@plan, @list) }
+  }
+  claim every pub method except [fit_latecomer] { adds_only_listed(old @plan, @plan, @list) }
+  claim every pub method except [change_list] { identical(@list, old @list) }
+  // Nobody loses their start.
+  claim every pub method {
+    keeps_starts(old @plan, @plan, @list) and @plan.rules == old @plan.rules
+  }
+  // During a hold nobody starts or moves forward, and nothing else delays anyone.
+  claim every pub method {
+    if old @is_held or @is_held {
+      keeps_boxes(old @plan, @plan)
+    } else {
+      @plan.delay == old @plan.delay
+    }
+  }
+  claim every pub method except [hold, resume] { @is_held == old @is_held }
+  claim every pub method except [tick, hold] { @plan.next == old @plan.next }
 
 pub fn Caller.new(take day: RaceDay, rules: Rules, take list: StartList, now: Duration) -> Caller {
+  claim identical(result.list, old list) and books_the_list(result.plan, result.list)
+  claim adds_only_listed(Schedule(rules, minute_of(now) + 1), result.plan, result.list)
+  claim result.plan.delay == 0
+    and result.plan.next == minute_of(now) + 1
+    and result.plan.rules == rules
+
   plan = Schedule(rules, minute_of(now) + 1)
   var caller = Caller { day, plan, list, beeps: Countdown(now), last_tick: now }
   caller.follow_list()
@@ -42,6 +69,17 @@ pub fn Caller.restore(
   take list: StartList,
   now: Duration,
 ) -> Caller {
+  claim identical(result.list, old list) and books_the_list(result.plan, result.list)
+  claim keeps_starts(old state.plan, result.plan, result.list)
+  claim adds_only_listed(old state.plan, result.plan, result.list)
+  claim result.is_held == old state.is_held and result.plan.rules == old state.plan.rules
+  claim result.plan.next == max(old state.plan.next, first_minute(now, result.is_held))
+  claim if result.is_held {
+    keeps_boxes(old state.plan, result.plan)
+  } else {
+    result.plan.delay == old state.plan.delay
+  }
+
   saved.State { plan, is_held, flagged, unanswered, .. } = take state
   var caller = Caller { day, plan, is_held, flagged, list, beeps: Countdown(now), last_tick: now }
   caller.report(unanswered, :interrupted)
@@ -79,6 +117,7 @@ pub fn Caller.tell(edit self, take notice: Text) { @news.notices.push(notice) }
 pub fn Caller.tick(edit self, now: Duration, beepers: [BeeperId]) -> Beep? {
   claim if result is some(beep) { 0 <= now.micros() - beep.due.micros() <= 250_000 }
   claim if old @is_held { result is none }
+  claim @last_tick == now and @plan.next == max(old @plan.next, first_minute(now, @is_held))
 
   if now < @last_tick - 1s {
     @tell("the clock has gone back: nothing that has passed is repeated")
@@ -140,6 +179,8 @@ fn Caller.report(edit self, starts: [Start], outcome: Outcome) {
 }
 
 pub fn Caller.change_list(edit self, take list: StartList) {
+  claim identical(@list, old list) and books_the_list(@plan, @list)
+
   @list = list
   @tell("the start list now has {@list.size.with_noun("runner", "runners")}")
   waiting = @plan.waiting_bibs()
@@ -175,6 +216,14 @@ fn Caller.flag_unscheduled(edit self, row: Unbooked) {
 }
 
 pub fn Caller.hold(edit self) {
+  claim @is_held
+  claim @plan.next
+    == if old @is_held {
+      old @plan.next
+    } else {
+      max(old @plan.next, first_minute(@last_tick, true))
+    }
+
   if @is_held { return @tell("the start is already held") }
   @is_held = true
   @extend_hold()
@@ -189,6 +238,8 @@ fn Caller.extend_hold(edit self) {
 }
 
 pub fn Caller.resume(edit self) {
+  claim not @is_held
+
   if not @is_held { return @tell("the start isn't held") }
   @is_held = false
   @announce("resumed: the start is {@plan.delay} min behind the list")
@@ -199,6 +250,16 @@ pub fn Caller.fit_latecomer(edit self, bib: Str) {
   claim @plan.starts.size >= old @plan.starts.size
     and @plan.starts[..old @plan.starts.size] == old @plan.starts
   claim @plan.next == old @plan.next
+
+  // A listed runner who has no start to come is always given one, behind the boxes.
+  claim if @list.get(bib) is some(row) and (old @plan).upcoming(bib) is none {
+    @plan.starts.size == old @plan.starts.size + 1
+      and @plan.starts.last() is some(added)
+      and added.runner == row
+      and added.minute >= @plan.next + @plan.rules.boxes
+  } else {
+    @plan.starts == old @plan.starts
+  }
 
   runner = @list.get(bib) else return @tell("bib {bib} isn't in the start list")
   minute = @plan.fit(runner) catch schedule.NotLate(booked) {

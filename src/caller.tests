@@ -120,6 +120,16 @@ test "a hold that ends in a minute's last ten seconds waits for the next one" {
   expect caller.plan.upcoming("a") == first_start
 }
 
+test "a row that a hold makes room for goes straight into its box" {
+  var caller =
+    Caller(usual_day(), usual_rules, list_of(usual_rows()[..2] + [runner("x", "BLUE", 601)]), 590m)
+  _ = caller.run_until(600m + 20s)
+  caller.hold()
+  expect caller.frame(1).runners.map(shown => shown.bib) == ["b"]
+  _ = caller.run_until(601m)
+  expect caller.frame(1).runners.map(shown => shown.bib) == ["b", "x"]
+}
+
 test "the official is told where to send a runner" {
   var caller = usual_caller()
   _ = caller.run_until(600m + 20s)

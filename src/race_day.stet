@@ -14,7 +14,11 @@ pub fn RaceDay.new(date: time.Date, take local: zone.Zone) -> RaceDay {
 pub fn RaceDay.time_at(self, moment: Moment) -> Duration { moment - @began }
 
 // Returns the minute that a race time falls in.
-pub fn minute_of(race_time: Duration) -> Minute { race_time.micros().floor_div(60_000_000) }
+pub fn minute_of(race_time: Duration) -> Minute {
+  claim result * 60_000_000 <= race_time.micros() < (result + 1) * 60_000_000
+
+  race_time.micros().floor_div(60_000_000)
+}
 
 pub fn RaceDay.show_clock(self, race_time: Duration) -> Text {
   @local.format("%H:%M:%S", @began + race_time)

@@ -1,0 +1,68 @@
+// The terms in which the caller's claims state the rules of the start. None of this runs.
+import ./entries { is_booked, is_listed }
+import ./schedule { Runner, Schedule, Start, has_room, has_start, is_same_entry }
+import ./start_list { StartList }
+
+// Every row with a time has been given a start, unless something stands in its way.
+pub spec fn books_the_list(plan: Schedule, list: StartList) -> Bool {
+  every _, row in list {
+    if row.listed is some(listed) {
+      is_booked(plan, row) or is_blocked(plan, row, listed + plan.delay)
+    }
+  }
+}
+
+// The minute has passed or isn't vacant, or the runner is already in a box for another start.
+spec fn is_blocked(plan: Schedule, row: Runner, minute: Int) -> Bool {
+  minute < plan.next
+    or not has_room(plan.starts, plan.rules.interval, row.course, minute)
+    or any start in plan.starts {
+      start.runner.bib == row.bib and plan.next <= start.minute < plan.next + plan.rules.boxes
+    }
+}
+
+// The first minute that can still be started. After a hold, that's over 10 s away.
+pub spec fn first_minute(now: Duration, is_held: Bool) -> Int {
+  (now.micros() + if is_held { 10_000_000 } else { 0 }).floor_div(60_000_000) + 1
+}
+
+// Where a start at `minute` is after the holds between two schedules.
+spec fn delayed(before: Schedule, after: Schedule, minute: Int) -> Int {
+  if minute < before.next { minute } else { minute + after.delay - before.delay }
+}
+
+// Whoever has been called, or is still listed as they were, keeps their start. Only the delay can
+// move it, and that moves everyone alike.
+pub spec fn keeps_starts(before: Schedule, after: Schedule, list: StartList) -> Bool {
+  every was in before.starts {
+    if was.minute < before.next + before.rules.boxes or is_listed(was.runner, list) {
+      has_start(after.starts, was.runner, delayed(before, after, was.minute))
+    }
+  }
+}
+
+// Each start that was to come is still to come, and is in the same box or still behind the boxes.
+pub spec fn keeps_boxes(before: Schedule, after: Schedule) -> Bool {
+  every was in before.starts {
+    if was.minute >= before.next {
+      min(delayed(before, after, was.minute) - after.next, after.rules.boxes)
+        == min(was.minute - before.next, before.rules.boxes)
+    }
+  }
+}
+
+// Each start is either one from before, or is still to come at its listed time plus the delay.
+pub spec fn adds_only_listed(before: Schedule, after: Schedule, list: StartList) -> Bool {
+  every start in after.starts {
+    is_on_its_row(start, after, list) or any was in before.starts {
+      is_same_entry(was.runner, start.runner) and start.minute == delayed(before, after, was.minute)
+    }
+  }
+}
+
+spec fn is_on_its_row(start: Start, plan: Schedule, list: StartList) -> Bool {
+  is_listed(start.runner, list)
+    and start.runner.listed is some(listed)
+    and start.minute == listed + plan.delay
+    and start.minute >= plan.next
+}
