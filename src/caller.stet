@@ -1,7 +1,9 @@
 // The caller's decisions. It's told the time and what has happened, and uses no ports.
 import ./countdown { Beep, Countdown }
 import ./entries { Unbooked }
-import ./promises { adds_only_listed, books_the_list, first_minute, keeps_boxes, keeps_starts }
+import ./promises {
+  adds_only_listed, books_the_list, first_minute, flags_the_passed, keeps_boxes, keeps_starts,
+}
 import ./protocol { Frame, Name }
 import ./race_day { RaceDay, minute_of }
 import ./saved
@@ -48,9 +50,51 @@ pub type Caller {
   }
   claim every pub method except [hold, resume] { @is_held == old @is_held }
   claim every pub method except [tick, hold] { @plan.next == old @plan.next }
+  // An answer is awaited only about a minute that has begun, and only for that minute's starts.
+  claim if @awaited is some(sent) {
+    sent.minute < @plan.next and every start in sent.starts { start.minute == sent.minute }
+  }
+  // No signal is dropped on its way to the report, and no start whose answer is awaited.
+  claim every method except [take_news] { (old @news.signals).is_prefix_of(@news.signals) }
+  claim every pub method {
+    every start in awaited_starts(old @awaited) { is_accounted_for(self, start) }
+  }
+  // A listed time that passes unscheduled is flagged, and whoever is flagged is reported.
+  claim every pub method {
+    if flags_the_passed(old @plan, old @list, old @flagged) {
+      flags_the_passed(@plan, @list, @flagged)
+    }
+  }
+  claim every method {
+    every bib in @flagged {
+      (old @flagged).has(bib) or any signal in @news.signals { signal.start.runner.bib == bib }
+    }
+  }
+  // Only a beeper's answer can make a start count as given.
+  claim every method except [take_news, hear, settle, report] {
+    gives_none(@news.signals, old @news.signals.size)
+  }
+
+spec fn awaited_starts(awaited: Awaited?) -> [Start] {
+  if awaited is some(sent) { sent.starts } else { [] }
+}
+
+// The start is in the news, or else its beep has been sent and the answer is awaited.
+spec fn is_accounted_for(caller: Caller, start: Start) -> Bool {
+  is_reported(caller.news.signals, start) or awaited_starts(caller.awaited).has(start)
+}
+
+spec fn is_reported(signals: [Signal], start: Start) -> Bool {
+  any signal in signals { signal.start == start }
+}
+
+spec fn gives_none(signals: [Signal], from: Int) -> Bool {
+  every i, signal in signals { i < from or signal.outcome is not :given }
+}
 
 pub fn Caller.new(take day: RaceDay, rules: Rules, take list: StartList, now: Duration) -> Caller {
   claim identical(result.list, old list) and books_the_list(result.plan, result.list)
+  claim flags_the_passed(result.plan, result.list, result.flagged)
   claim adds_only_listed(Schedule(rules, minute_of(now) + 1), result.plan, result.list)
   claim result.plan.delay == 0
     and result.plan.next == minute_of(now) + 1
@@ -70,6 +114,7 @@ pub fn Caller.restore(
   now: Duration,
 ) -> Caller {
   claim identical(result.list, old list) and books_the_list(result.plan, result.list)
+  claim flags_the_passed(result.plan, result.list, result.flagged)
   claim keeps_starts(old state.plan, result.plan, result.list)
   claim adds_only_listed(old state.plan, result.plan, result.list)
   claim result.is_held == old state.is_held and result.plan.rules == old state.plan.rules
@@ -78,6 +123,15 @@ pub fn Caller.restore(
     keeps_boxes(old state.plan, result.plan)
   } else {
     result.plan.delay == old state.plan.delay
+  }
+
+  // Every start that was unanswered, or has fallen due since, is reported, and none as given.
+  claim result.awaited is none and gives_none(result.news.signals, 0)
+  claim every start in old state.unanswered { is_reported(result.news.signals, start) }
+  claim every start in old state.plan.starts {
+    if not result.is_held and old state.plan.next <= start.minute < result.plan.next {
+      is_reported(result.news.signals, start)
+    }
   }
 
   saved.State { plan, is_held, flagged, unanswered, .. } = take state
@@ -95,6 +149,10 @@ pub fn Caller.restore(
 }
 
 fn Caller.report_downtime(edit self) {
+  claim every start in old @plan.starts {
+    if old @plan.next <= start.minute < @plan.next { is_reported(@news.signals, start) }
+  }
+
   // The last run may have given this minute's signal and died before it could save.
   doubtful = @plan.next
   for start in @plan.advance_to(minute_of(@last_tick) + 1) {
@@ -103,12 +161,20 @@ fn Caller.report_downtime(edit self) {
 }
 
 pub fn Caller.state(self) -> saved.State {
+  claim result.plan == @plan
+    and result.is_held == @is_held
+    and result.unanswered == awaited_starts(@awaited)
+
   unanswered = @awaited?.starts else []
   saved.State { date: @day.date, plan: @plan, is_held: @is_held, flagged: @flagged, unanswered }
 }
 
 // Returns what has happened since the last call.
-pub fn Caller.take_news(edit self) -> News { replace(edit @news, News {}) }
+pub fn Caller.take_news(edit self) -> News {
+  claim result == old @news and @news.signals.is_empty()
+
+  replace(edit @news, News {})
+}
 
 pub fn Caller.tell(edit self, take notice: Text) { @news.notices.push(notice) }
 
@@ -118,6 +184,23 @@ pub fn Caller.tick(edit self, now: Duration, beepers: [BeeperId]) -> Beep? {
   claim if result is some(beep) { 0 <= now.micros() - beep.due.micros() <= 250_000 }
   claim if old @is_held { result is none }
   claim @last_tick == now and @plan.next == max(old @plan.next, first_minute(now, @is_held))
+
+  // Every start that falls due is accounted for, and no answer is awaited for more than 3 s.
+  claim every start in old @plan.starts {
+    if not @is_held and old @plan.next <= start.minute < @plan.next {
+      is_accounted_for(self, start)
+    }
+  }
+
+  claim if @awaited is some(sent) { now < sent.minute * 1m + 3s }
+
+  // An answer is newly awaited only for the long beep that's returned, from those beepers.
+  claim if @awaited != old @awaited and @awaited is some(sent) {
+    sent.beepers == beepers
+      and result is some(beep)
+      and beep.tone is :long
+      and beep.minute == sent.minute
+  }
 
   if now < @last_tick - 1s {
     @tell("the clock has gone back: nothing that has passed is repeated")
@@ -139,11 +222,19 @@ pub fn Caller.tick(edit self, now: Duration, beepers: [BeeperId]) -> Beep? {
 
 // Accounts for every start that has fallen due. Only those of `beep` can still be signaled.
 fn Caller.advance(edit self, now: Duration, beep: Beep?, beepers: [BeeperId]) {
+  proved require if beep is some(sent) { sent.minute >= minute_of(now) }
+  claim every start in old @plan.starts {
+    if old @plan.next <= start.minute < @plan.next { is_accounted_for(self, start) }
+  }
+
   minute = minute_of(now)
   if minute < @plan.next { return }
 
   var on_time = List<Start>()
-  for start in @plan.advance_to(minute + 1) {
+  due = @plan.advance_to(minute + 1)
+  for at, start in due {
+    invariant every done in due[..at] { on_time.has(done) or is_reported(@news.signals, done) }
+
     if beep?.minute == start.minute { on_time.push(start) } else { @report([start], :stalled) }
   }
 
@@ -157,18 +248,36 @@ fn Caller.advance(edit self, now: Duration, beep: Beep?, beepers: [BeeperId]) {
 }
 
 pub fn Caller.hear(edit self, answer: Answer) {
+  // A start is given only if a beeper that was sent its beep says that it played it.
+  claim every i, signal in @news.signals {
+    if i >= old @news.signals.size and signal.outcome is :given {
+      answer.was_played
+        and signal.start.minute == answer.minute
+        and old @awaited is some(sent)
+        and sent.beepers.has(answer.beeper)
+        and sent.starts.has(signal.start)
+    }
+  }
+
   edit awaited = @awaited else return
   if awaited.hear(answer) is some(outcome) { @settle(outcome) }
 }
 
 // Gives up on any answer that's still to come.
-pub fn Caller.stop(edit self) { @settle(:interrupted) }
+pub fn Caller.stop(edit self) {
+  claim @awaited is none
+
+  @settle(:interrupted)
+}
 
 fn Caller.settle(edit self, outcome: Outcome) {
   if @awaited.take() is some(awaited) { @report(awaited.starts, outcome) }
 }
 
 fn Caller.report(edit self, starts: [Start], outcome: Outcome) {
+  claim @news.signals == old @news.signals + starts.map(start => Signal { start, outcome })
+  claim every start in starts { is_reported(@news.signals, start) }
+
   @news.signals.append(signals.all_with(starts, outcome))
   @news.has_changed = true
   if outcome is :given { return }
@@ -180,6 +289,7 @@ fn Caller.report(edit self, starts: [Start], outcome: Outcome) {
 
 pub fn Caller.change_list(edit self, take list: StartList) {
   claim identical(@list, old list) and books_the_list(@plan, @list)
+  claim flags_the_passed(@plan, @list, @flagged)
 
   @list = list
   @tell("the start list now has {@list.size.with_noun("runner", "runners")}")
@@ -190,8 +300,19 @@ pub fn Caller.change_list(edit self, take list: StartList) {
 
 // This also runs each minute, since a row that was refused may have become possible, or overdue.
 fn Caller.follow_list(edit self) {
+  claim books_the_list(@plan, @list) and @awaited == old @awaited
+  claim flags_the_passed(@plan, @list, @flagged)
+
   said = replace(edit @warnings, Set())
-  for row in entries.apply(edit @plan, @list) {
+  unbooked = entries.apply(edit @plan, @list)
+  for at, row in unbooked {
+    invariant every done in unbooked[..at] {
+      if done.refusal is :passed {
+        @flagged.has(done.runner.bib)
+          or any start in @plan.starts { start.runner.bib == done.runner.bib }
+      }
+    }
+
     bib = row.runner.bib
     match row.refusal {
       :passed => @flag_unscheduled(row)

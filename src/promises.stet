@@ -21,6 +21,15 @@ spec fn is_blocked(plan: Schedule, row: Runner, minute: Int) -> Bool {
     }
 }
 
+// A row whose time has passed is flagged, unless its runner has had a start or has one to come.
+pub spec fn flags_the_passed(plan: Schedule, list: StartList, flagged: Set<Text>) -> Bool {
+  every bib, row in list {
+    if row.listed is some(listed) and listed + plan.delay < plan.next {
+      flagged.has(bib) or any start in plan.starts { start.runner.bib == bib }
+    }
+  }
+}
+
 // The first minute that can still be started. After a hold, that's over 10 s away.
 pub spec fn first_minute(now: Duration, is_held: Bool) -> Int {
   (now.micros() + if is_held { 10_000_000 } else { 0 }).floor_div(60_000_000) + 1

@@ -118,7 +118,8 @@ pub spec fn is_refusal_true(plan: Schedule, runner: Runner, minute: Int, refusal
     :already_waiting(booked) => booked >= plan.next
       and any start in plan.starts { start.minute == booked and start.runner.bib == runner.bib }
     :passed => minute < plan.next
-    :too_close => not has_room(plan.starts, plan.rules.interval, runner.course, minute)
+    :too_close =>
+      minute >= plan.next and not has_room(plan.starts, plan.rules.interval, runner.course, minute)
   }
 }
 
