@@ -1,5 +1,5 @@
 // The caller's decisions. It's told the time and what has happened, and uses no ports.
-import ./countdown { Beep, Countdown }
+import ./countdown { Beep, Countdown, is_on_the_minute }
 import ./entries { Unbooked }
 import ./promises {
   adds_only_listed, books_the_list, first_minute, flags_the_passed, keeps_boxes, keeps_starts,
@@ -50,6 +50,10 @@ pub type Caller {
   }
   claim every pub method except [hold, resume] { @is_held == old @is_held }
   claim every pub method except [tick, hold] { @plan.next == old @plan.next }
+  // A beep that's spent stays spent, even if the clock is set back.
+  claim every method {
+    @beeps.passed >= old @beeps.passed and @plan.next >= old @plan.next
+  }
   // An answer is awaited only about a minute that has begun, and only for that minute's starts.
   claim if @awaited is some(sent) {
     sent.minute < @plan.next and every start in sent.starts { start.minute == sent.minute }
@@ -74,6 +78,11 @@ pub type Caller {
   claim every method except [take_news, hear, settle, report] {
     gives_none(@news.signals, old @news.signals.size)
   }
+
+// The beep's time has been seen to pass, or its minute has been started.
+spec fn is_spent(caller: Caller, beep: Beep) -> Bool {
+  beep.due <= caller.beeps.passed or beep.minute < caller.plan.next
+}
 
 spec fn awaited_starts(awaited: Awaited?) -> [Start] {
   if awaited is some(sent) { sent.starts } else { [] }
@@ -123,6 +132,12 @@ pub fn Caller.restore(
     keeps_boxes(old state.plan, result.plan)
   } else {
     result.plan.delay == old state.plan.delay
+  }
+
+  // No beep from before the restart comes again, unless the clock has gone back behind it and its
+  // minute wasn't saved as started.
+  claim every beep: Beep {
+    if beep.due <= now or beep.minute < old state.plan.next { is_spent(result, beep) }
   }
 
   // Every start that was unanswered, or has fallen due since, is reported, and none as given.
@@ -184,6 +199,26 @@ pub fn Caller.tick(edit self, now: Duration, beepers: [BeeperId]) -> Beep? {
   claim if result is some(beep) { 0 <= now.micros() - beep.due.micros() <= 250_000 }
   claim if old @is_held { result is none }
   claim @last_tick == now and @plan.next == max(old @plan.next, first_minute(now, @is_held))
+
+  // No beep comes twice, and the long one starts its minute, which a saved state remembers.
+  claim if result is some(beep) {
+    not is_spent(old self, beep)
+      and is_spent(self, beep)
+      and (beep.tone is :long) == (beep.minute < @plan.next)
+  }
+
+  // A start that's reached in time gets its long beep, and an empty minute gets none.
+  claim every start in old @plan.starts {
+    if not @is_held
+        and start.minute >= old @plan.next
+        and is_on_the_minute(old @beeps, now, start.minute) {
+      result is some(beep) and beep.tone is :long and beep.minute == start.minute
+    }
+  }
+
+  claim if result is some(beep) {
+    any start in old @plan.starts { start.minute == beep.minute }
+  }
 
   // Every start that falls due is accounted for, and no answer is awaited for more than 3 s.
   claim every start in old @plan.starts {
@@ -302,6 +337,7 @@ pub fn Caller.change_list(edit self, take list: StartList) {
 fn Caller.follow_list(edit self) {
   claim books_the_list(@plan, @list) and @awaited == old @awaited
   claim flags_the_passed(@plan, @list, @flagged)
+  claim keeps_starts(old @plan, @plan, @list) and adds_only_listed(old @plan, @plan, @list)
 
   said = replace(edit @warnings, Set())
   unbooked = entries.apply(edit @plan, @list)

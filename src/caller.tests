@@ -81,6 +81,14 @@ test "a clock that's set back starts nobody twice" {
     == ["the clock has gone back: nothing that has passed is repeated"]
 }
 
+test "a restart repeats no start, even on a clock that has gone back" {
+  var first = usual_caller()
+  _ = first.run_until(600m)
+  var caller = Caller.restore(usual_day(), first.state(), first.list, each(598m, 600m - 1ms, 600m))
+  expect caller.run_until(601m).map(beep => beep.minute) == [601, 601, 601, 601, 601, 601]
+  expect caller.outcomes() == "b@601:given"
+}
+
 test "starts from before the caller began are flagged once" {
   var caller = Caller(usual_day(), usual_rules, list_of(usual_rows()), 601m)
   _ = caller.run_until(604m)

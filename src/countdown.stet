@@ -17,6 +17,11 @@ pub type Countdown { pub readonly passed: Duration }
 
 pub fn Countdown.new(now: Duration) -> Countdown { Countdown { passed: now } }
 
+// It's within 250 ms after the start of a minute that the countdown hasn't yet seen begin.
+pub spec fn is_on_the_minute(countdown: Countdown, now: Duration, minute: Int) -> Bool {
+  countdown.passed.micros() < minute * 60_000_000 <= now.micros() <= minute * 60_000_000 + 250_000
+}
+
 // Returns the beep that's due now. Those that have been missed since the last call are dropped.
 pub fn Countdown.take_due(edit self, now: Duration) -> Beep? {
   // No beep is early or late.
