@@ -1,12 +1,12 @@
 // The caller's connections to its devices. None of them can hold up another.
-import clock
 import conns { Conns }
 import json
 import net
 import ./caller { Caller }
+import ./clocks { BeeperClock, Reading }
 import ./countdown { Beep }
 import ./lines { Lines }
-import ./protocol { BeeperTime, Frame, Order, ToCaller, ToDevice }
+import ./protocol { Frame, Order, ToCaller, ToDevice }
 import ./signals { Answer, BeeperId }
 
 const max_message_bytes = 1024
@@ -18,10 +18,7 @@ const limits = conns.Limits {
   write_timeout: 10s,
 }
 
-type Role =
-  | unknown
-  | board(box: Int, shown: Frame?)
-  | beeper(time: BeeperTime, heard_at: MonotonicTime)
+type Role = unknown | board(box: Int, shown: Frame?) | beeper(BeeperClock)
 
 type Device { received: Lines, role: Role = :unknown }
 
@@ -31,6 +28,10 @@ pub type Devices {
   by_id: Map<Int, Device>,
   last_id: Int = 0,
 }
+  // No order to beep goes around `send_beep`.
+  claim every method except [send_beep] {
+    before ToDevice.line(message) { message is not :beep(_) }
+  }
 
 pub fn Devices.new(take listener: net.Conn) -> Devices {
   Devices { listener, links: Conns<Int>.new(limits), by_id: Map() }
@@ -39,7 +40,7 @@ pub fn Devices.new(take listener: net.Conn) -> Devices {
 pub fn Devices.board_count(self) -> Int { @by_id.count((_, device) => device.role is :board(_, _)) }
 
 pub fn Devices.beepers(self) -> List<BeeperId> {
-  @by_id.filter_map((id, device) => if device.role is :beeper(_, _) { id } else { none })
+  @by_id.filter_map((id, device) => if device.role is :beeper(_) { id } else { none })
 }
 
 // Writes what has been sent, and waits until there's something for `take_events`.
@@ -75,6 +76,14 @@ fn Devices.receive(edit self, id: Int, piece: [u8], edit caller: Caller) {
 }
 
 fn Devices.take_message(edit self, id: Int, message: ToCaller, edit caller: Caller) {
+  // A beeper's clock is only ever what that beeper has said.
+  claim every other, device in @by_id {
+    if device.role is :beeper(clock) {
+      (old @by_id).get(other)?.role == device.role
+        or (other == id and message is :clock(time) and BeeperClock.heard(time) returned clock)
+    }
+  }
+
   edit device = @by_id.get(id) else return
   match message {
     :box(box) => {
@@ -87,7 +96,7 @@ fn Devices.take_message(edit self, id: Int, message: ToCaller, edit caller: Call
     }
     :clock(time) => {
       if device.role is :unknown { caller.tell("a beeper is connected") }
-      device.role = :beeper(time, Clock.monotonic())
+      device.role = :beeper(BeeperClock.heard(time))
       _ = @links.send(id, ToDevice.alive.line())
     }
     :played(minute) => caller.hear(Answer { beeper: id, minute, was_played: true })
@@ -106,7 +115,7 @@ fn Devices.disconnect(edit self, id: Int, edit caller: Caller) {
   match device.role {
     :unknown => {}
     :board(box, _) => caller.tell("the board of box {box} is DISCONNECTED")
-    :beeper(_, _) => caller.tell("a beeper is DISCONNECTED")
+    :beeper(_) => caller.tell("a beeper is DISCONNECTED")
   }
 }
 
@@ -121,24 +130,25 @@ pub fn Devices.refresh_boards(edit self, caller: Caller) {
   }
 }
 
-// A beeper that can't be sent the order won't answer, and the report then says so.
-pub fn Devices.send_beep(edit self, beep: Beep, caller: Caller) {
-  for id, device in @by_id {
-    :beeper(time, heard_at) = device.role else continue
-
-    // The beeper's clock has reached at least this. It's worked out before the race time is read,
-    // so that a stall in between, like any delay on the network, can only make `until` earlier.
-    beeper_time = time + clock.since(heard_at).ms()
-    until = deadline(beep, caller.day.time_at(Clock.now()), beeper_time)
-    _ = @links.send(id, ToDevice.beep(Order { minute: beep.minute, tone: beep.tone, until }).line())
+// `now` is the reading by which the beep fell due. A later one won't do, since the clock may have
+// been set back in between. A beeper that can't be sent the order won't answer, and the report then
+// says so.
+pub fn Devices.send_beep(edit self, beep: Beep, now: Reading) {
+  // All that a device is sent is this beep, with the deadline for its own clock.
+  claim before Conns<Int>.send(_, id, line) {
+    (old @by_id).get(id) is some(device)
+      and device.role is :beeper(clock)
+      and line
+        == ToDevice.beep(Order {
+          minute: beep.minute,
+          tone: beep.tone,
+          until: clock.deadline(beep, now),
+        }).line().bytes
   }
-}
 
-// Returns the last reading of a beeper's clock at which the beep is on time, if it reads
-// `beeper_time` at the race time `now`. A reading lasts for a whole millisecond.
-fn deadline(beep: Beep, now: Duration, beeper_time: Int) -> Int {
-  claim now.micros() + (result + 1 - beeper_time) * 1000 <= beep.due.micros() + 250_000
-
-  micros_left = beep.due.micros() + countdown.tolerance.micros() - now.micros()
-  beeper_time + micros_left.floor_div(1000) - 1
+  for id, device in @by_id {
+    :beeper(clock) = device.role else continue
+    order = Order { minute: beep.minute, tone: beep.tone, until: clock.deadline(beep, now) }
+    _ = @links.send(id, ToDevice.beep(order).line())
+  }
 }

@@ -4,6 +4,7 @@ import queue
 import sockets
 import tasks
 import ./caller { Caller, News }
+import ./clocks
 import ./commands
 import ./devices { Devices }
 import ./lines { Lines }
@@ -49,6 +50,11 @@ pub fn run(
 }
 
 fn StartLine.call(edit self, stops: sockets.SignalQueue) {
+  // A beep is sent only as the latest tick chose it, with the reading that the tick was given.
+  claim before Devices.send_beep(_, beep, now) {
+    last Caller.tick(_, time, _) returned some(chosen) and chosen == beep and time == now.race_time
+  }
+
   var wake_at = Clock.now()
   while not @is_over and not tasks.is_canceled() {
     has_keyboard = @has_keyboard
@@ -61,10 +67,10 @@ fn StartLine.call(edit self, stops: sockets.SignalQueue) {
     )
 
     // What has fallen due comes first, so that nothing is decided on a time from before a stall.
-    now = Clock.now()
-    wake_at = now.round_down(1s) + 1s
-    due = @caller.tick(@caller.day.time_at(now), @devices.beepers())
-    if due is some(beep) { @devices.send_beep(beep, @caller) }
+    now = clocks.read(@caller.day)
+    wake_at = now.wall.round_down(1s) + 1s
+    due = @caller.tick(now.race_time, @devices.beepers())
+    if due is some(beep) { @devices.send_beep(beep, now) }
 
     @devices.take_events(edit @caller)
     if update is :ok(found) { @take_update(found) }
