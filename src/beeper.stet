@@ -24,6 +24,17 @@ pub fn run(caller: settings.Peer) {
   claim before ring(order, _) { last read_clock returned now and now <= order.until }
   claim never uses Stdout except [ring]
 
+  // The caller is told the truth: a time that this clock has reached, and a beep that has just
+  // rung.
+  claim before Link.send(_, message) {
+    match message {
+      :clock(time) => last read_clock returned now and time == now
+      :played(minute) =>
+        last ring(order, _) returned true and order.minute == minute and order.tone is :long
+      :box(_) | :skipped(_) => true
+    }
+  }
+
   var last_problem = ""
   loop {
     follow(caller, edit last_problem) catch error.Error(e) {
@@ -61,6 +72,10 @@ fn obey(order: Order, connection: Link) {
 
 // Returns false if the terminal won't take the bell in time, as after Ctrl-S.
 fn ring(order: Order, time_left: Duration) -> Bool {
+  claim if succeeds and result {
+    any io.write_stdout(bytes) returned _ { bytes == sound(order.tone).bytes }
+  }
+
   tasks.limit_waits(time_left, () => {
     io.write_stdout(sound(order.tone)) catch io.Error { reason: :canceled, .. } { return false }
     true

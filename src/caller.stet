@@ -294,6 +294,14 @@ pub fn Caller.hear(edit self, answer: Answer) {
     }
   }
 
+  // And one such answer is enough.
+  claim if old @awaited is some(sent)
+      and answer.was_played
+      and answer.minute == sent.minute
+      and sent.beepers.has(answer.beeper) {
+    every start in sent.starts { @news.signals.has(Signal { start, outcome: :given }) }
+  }
+
   edit awaited = @awaited else return
   if awaited.hear(answer) is some(outcome) { @settle(outcome) }
 }

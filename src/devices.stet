@@ -28,7 +28,8 @@ pub type Devices {
   by_id: Map<Int, Device>,
   last_id: Int = 0,
 }
-  // No order to beep goes around `send_beep`.
+  // No order to beep goes around `send_beep`, and no answer is made up.
+  claim every method except [take_events, receive, take_message] { Caller.hear never called }
   claim every method except [send_beep] {
     before ToDevice.line(message) { message is not :beep(_) }
   }
@@ -76,6 +77,12 @@ fn Devices.receive(edit self, id: Int, piece: [u8], edit caller: Caller) {
 }
 
 fn Devices.take_message(edit self, id: Int, message: ToCaller, edit caller: Caller) {
+  claim before Caller.hear(_, answer) {
+    answer.beeper == id
+      and message
+        == if answer.was_played { :played(answer.minute) } else { :skipped(answer.minute) }
+  }
+
   // A beeper's clock is only ever what that beeper has said.
   claim every other, device in @by_id {
     if device.role is :beeper(clock) {

@@ -19,6 +19,15 @@ pub type Backlog { batch: Batch? = none, is_closed: Bool = false }
 pub fn Backlog.new() -> Backlog { Backlog {} }
 
 fn Backlog.post(edit self, take more: Batch) {
+  // No row is lost in a merge, and the latest state is the one that's kept.
+  claim @batch is some(merged)
+    and if old @batch is some(earlier) {
+      merged.report == earlier.report + old more.report
+        and merged.state == if old more.state is none { earlier.state } else { old more.state }
+    } else {
+      merged.report == old more.report and merged.state == old more.state
+    }
+
   var batch = @batch.take() else Batch {}
   batch.report.add(more.report)
   if more.state is not none { batch.state = take more.state }
@@ -38,6 +47,14 @@ fn Backlog.collect(edit self) -> Batch? { @batch.take() }
 
 // Writes what's posted until the outbox is closed, and returns whether all of it was written.
 pub fn record(state_folder: Path) -> Bool {
+  // A state is saved only after the rows that came with it have gone to the report.
+  claim before save(_, state, _) {
+    last Outbox.collect returned some(batch)
+      and batch.state == state
+      and last write_report(rows, _) returned _
+      and rows == batch.report
+  }
+
   official = Official()
   var is_report_whole = true, is_saved = true
   while posted.wait_until(forever, () => Outbox.is_ready()) {

@@ -130,6 +130,12 @@ fn StartLine.obey(edit self, line: Str) {
 }
 
 fn StartLine.post_news(edit self) {
+  claim any Caller.take_news(_) returned news { news.signals.is_empty() or Outbox.post called }
+  claim before Outbox.post(batch) {
+    last Caller.take_news(_) returned news
+      and batch.report == signals.report_rows(news.signals, old @caller.day)
+  }
+
   news = @caller.take_news()
   if news == News {} { return }
   Outbox.post(Batch {
