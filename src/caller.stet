@@ -458,6 +458,16 @@ fn Caller.announce(edit self, take notice: Text) {
 
 // Returns what the board of a box shows now.
 pub fn Caller.frame(self, box: Int) -> Frame {
+  // It names everyone who is in that box, and nobody else.
+  claim result.runners
+    == @plan.starts.filter(start => start.minute == @plan.next + box - 1).map(start => Name {
+      bib: start.runner.bib,
+      name: start.runner.name,
+      course: start.runner.course,
+    })
+
+  claim result.box == box and result.is_held == @is_held
+
   minute = @plan.next + box - 1
   Frame {
     box,

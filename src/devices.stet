@@ -129,6 +129,13 @@ fn Devices.disconnect(edit self, id: Int, edit caller: Caller) {
 // Sends each board the present, if that has changed. A board that's behind is sent nothing, so it
 // skips the frames in between.
 pub fn Devices.refresh_boards(edit self, caller: Caller) {
+  // A board is sent nothing but the present frame of its own box.
+  claim before Conns<Int>.send(_, id, line) {
+    (old @by_id).get(id) is some(device)
+      and device.role is :board(box, _)
+      and line == ToDevice.show(caller.frame(box)).line().bytes
+  }
+
   for id, edit device in @by_id {
     :board(box, shown) = device.role else continue
     frame = caller.frame(box)
