@@ -1,0 +1,128 @@
+// A slow, plain start line, written from NOTES.md. It moves a minute at a time, and shares no code
+// with the caller.
+import ./countdown { Beep }
+import ./schedule { Minute, Rules, Runner, Start }
+import ./signals { Outcome, Signal }
+
+// `latest` is the latest time that the clock has shown. `signals` are those not yet compared.
+pub data Model {
+  rules: Rules,
+  rows: List<Runner>,
+  next: Minute,
+  now: Duration,
+  latest: Duration,
+  starts: List<Start> = [],
+  delay: Minute = 0,
+  is_held: Bool = false,
+  flagged: List<Text> = [],
+  signals: List<Signal> = [],
+}
+
+pub fn Model.new(rules: Rules, rows: [Runner], now: Duration) -> Model {
+  var model = Model { rules, rows, next: now / 1m + 1, now, latest: now }
+  model.follow_rows()
+  model
+}
+
+pub fn Model.starts_at(self, minute: Int) -> List<Start> {
+  @starts.filter(start => start.minute == minute)
+}
+
+fn Model.is_waiting(self, bib: Str) -> Bool {
+  @starts.any(start => start.runner.bib == bib and start.minute >= @next)
+}
+
+fn Model.is_vacant(self, course: Str, minute: Int) -> Bool {
+  @starts.all(start => {
+    start.runner.course != course or (start.minute - minute).abs() >= @rules.interval
+  })
+}
+
+fn Model.report(edit self, starts: [Start], outcome: Outcome) {
+  for start in starts { @signals.push(Signal { start, outcome }) }
+}
+
+// Names never change in these races, so a row is unchanged if it equals the start's runner.
+fn Model.follow_rows(edit self) {
+  @starts = @starts.filter(start => start.minute < @next + @rules.boxes or @rows.has(start.runner))
+  for row in copy @rows {
+    listed = row.listed else continue
+    if @is_waiting(row.bib) or @starts.any(start => start.runner == row) { continue }
+
+    start = Start { runner: row, minute: listed + @delay }
+    if start.minute >= @next {
+      if @is_vacant(row.course, start.minute) { @starts.push(start) }
+    } else if not @flagged.has(row.bib) and @starts.all(other => other.runner.bib != row.bib) {
+      @flagged.push(row.bib)
+      @report([start], :unscheduled)
+    }
+  }
+}
+
+pub fn Model.change_rows(edit self, rows: [Runner]) {
+  @rows = rows
+  @follow_rows()
+}
+
+pub fn Model.fit_latecomer(edit self, bib: Str) {
+  row = @rows.first_where(row => row.bib == bib) else return
+  if @is_waiting(bib) { return }
+  var minute = @next + @rules.boxes
+  while not @is_vacant(row.course, minute) { minute += 1 }
+  @starts.push(Start { runner: row, minute })
+}
+
+pub fn Model.hold(edit self) {
+  @is_held = true
+  @stand_still()
+  @follow_rows()
+}
+
+fn Model.stand_still(edit self) {
+  while @next * 1m <= @now + 10s {
+    if @starts.any(start => @next <= start.minute <= @next + @rules.boxes) {
+      for edit start in @starts {
+        if start.minute >= @next { start.minute += 1 }
+      }
+
+      @delay += 1
+    }
+
+    @next += 1
+  }
+}
+
+// Returns the beep that should sound.
+pub fn Model.tick(edit self, now: Duration) -> Beep? {
+  @now = now
+  beep = @beep_due()
+  @latest = max(@latest, now)
+
+  first = @next
+  if @is_held { @stand_still() }
+  while @next * 1m <= now {
+    @report(@starts_at(@next), if beep?.minute == @next { :given } else { :stalled })
+    @next += 1
+  }
+
+  if @next != first { @follow_rows() }
+  beep
+}
+
+fn Model.beep_due(self) -> Beep? {
+  if @is_held { return none }
+  for start in @starts {
+    for seconds_left in 0..=5 {
+      due = start.minute * 1m - seconds_left * 1s
+      if start.minute >= @next and @latest < due <= @now <= due + 250ms {
+        return Beep {
+          minute: start.minute,
+          due,
+          tone: if seconds_left == 0 { :long } else { :short },
+        }
+      }
+    }
+  }
+
+  none
+}
