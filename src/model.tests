@@ -2,9 +2,10 @@
 // with the caller.
 import ./countdown { Beep }
 import ./schedule { Minute, Rules, Runner, Start }
-import ./signals { Outcome, Signal }
+import ./signals { Answer, Outcome, Signal }
 
-// `latest` is the latest time that the clock has shown. `signals` are those not yet compared.
+// `latest` is the latest time that the clock has shown. `beeped` has the starts whose beep the
+// `asked` beepers haven't answered, and `signals` are those not yet compared.
 pub data Model {
   rules: Rules,
   rows: List<Runner>,
@@ -15,6 +16,8 @@ pub data Model {
   delay: Minute = 0,
   is_held: Bool = false,
   flagged: List<Text> = [],
+  beeped: List<Start> = [],
+  asked: List<Int> = [],
   signals: List<Signal> = [],
 }
 
@@ -93,7 +96,9 @@ fn Model.stand_still(edit self) {
 }
 
 // Returns the beep that should sound.
-pub fn Model.tick(edit self, now: Duration) -> Beep? {
+pub fn Model.tick(edit self, now: Duration, beepers: [Int]) -> Beep? {
+  if @beeped.any(start => now >= start.minute * 1m + 3s) { @settle(:no_answer) }
+
   @now = now
   beep = @beep_due()
   @latest = max(@latest, now)
@@ -101,7 +106,13 @@ pub fn Model.tick(edit self, now: Duration) -> Beep? {
   first = @next
   if @is_held { @stand_still() }
   while @next * 1m <= now {
-    @report(@starts_at(@next), if beep?.minute == @next { :given } else { :stalled })
+    if beep?.minute == @next {
+      (@beeped, @asked) = (@starts_at(@next), copy beepers)
+      if beepers.is_empty() { @settle(:no_beeper) }
+    } else {
+      @report(@starts_at(@next), :stalled)
+    }
+
     @next += 1
   }
 
@@ -125,4 +136,30 @@ fn Model.beep_due(self) -> Beep? {
   }
 
   none
+}
+
+pub fn Model.hear(edit self, answer: Answer) {
+  if not @asked.has(answer.beeper) or @beeped.any(start => start.minute != answer.minute) { return }
+  @asked.retain(beeper => beeper != answer.beeper)
+  if answer.was_played { @settle(:given) } else if @asked.is_empty() { @settle(:skipped) }
+}
+
+pub fn Model.settle(edit self, outcome: Outcome) {
+  @report(replace(edit @beeped, []), outcome)
+  @asked.clear()
+}
+
+// Call this on the model as it was at the last save.
+pub fn Model.restart(edit self, rows: [Runner], now: Duration) {
+  (@now, @latest) = (now, now)
+  @settle(:interrupted)
+
+  first = @next
+  if @is_held { @stand_still() }
+  while @next * 1m <= now {
+    @report(@starts_at(@next), if @next == first { :interrupted } else { :not_running })
+    @next += 1
+  }
+
+  @change_rows(rows)
 }

@@ -1,8 +1,10 @@
 // Generated races, in which the caller has to agree with the model after every step.
+import json
 import ./caller { Caller }
 import ./helpers { list_of, runner, usual_day }
 import ./model { Model }
-import ./schedule { Rules, Runner, Start }
+import ./saved
+import ./schedule { Rules, Runner }
 import ./signals { Answer, Signal }
 
 type Few = Int where 1 <= it <= 4
@@ -16,6 +18,25 @@ table Lateness | time: Duration {
   too_late     | 251ms
 }
 
+// What a beeper does with a long beep. One that disconnects never answers.
+table Beeper                       | rings: Bool | answers_after: Duration? {
+  plays                            | true        | 0s
+  plays_and_answers_slowly         | true        | 2s
+  plays_and_answers_too_late       | true        | 3s
+  plays_and_answers_a_minute_later | true        | 1m
+  plays_and_disconnects            | true        | none
+  skips                            | false       | 0s
+  skips_and_answers_slowly         | false       | 1s
+  stays_silent                     | false       | none
+}
+
+type Beepers = List<Beeper> where it.size <= 3
+
+// A full disk takes no saves, and one that has hung holds up the report too.
+type Disk = working | full | hung
+
+type Stop = quit | crash
+
 type Step =
   | run(seconds: u8)
   | run_to_the_minute
@@ -27,11 +48,32 @@ type Step =
   | late(Who)
   | edit_row(Who, is_blue: Bool, listed: Soon?)
   | remove_row(Who)
+  | connect(Beepers)
+  | set_disk(Disk)
+  | restart(Stop, seconds_later: i8, removed: Who?)
 
-type Race { caller: Caller, model: Model }
+// A state for the disk, and the model as it was at the time.
+data Snapshot { state: saved.State, model: Model }
+
+data Reply { at: Duration, answer: Answer }
+
+type Race {
+  caller: Caller,
+  model: Model,
+  beepers: List<Beeper>,
+  replies: List<Reply> = [],
+  ordered: List<Int> = [],  // the minutes whose long beep mustn't be sent again
+  rung: List<Int> = [],
+  disk: Disk = :working,
+  posted: Snapshot,
+  on_disk: Snapshot,
+  unprinted: List<Signal> = [],
+  report: List<Signal> = [],
+  has_lost_a_save: Bool = false,
+}
 
 // With an interval above 2, c's row clashes with a's.
-fn Race.new(rules: Rules) -> Race {
+fn Race.new(rules: Rules, beepers: [Beeper]) -> Race {
   rows = [
     runner("a", "BLUE", 600),
     runner("b", "RED", 600),
@@ -39,15 +81,74 @@ fn Race.new(rules: Rules) -> Race {
     runner("d", "BLUE", 606),
   ]
   now = 598m + 30s
-  Race { caller: Caller(usual_day(), rules, list_of(rows), now), model: Model(rules, rows, now) }
+  caller = Caller(usual_day(), rules, list_of(rows), now)
+  model = Model(rules, rows, now)
+  first = Snapshot { state: caller.state(), model }
+  Race { caller, model, beepers, posted: first, on_disk: first }
 }
 
 fn Race.tick(edit self, now: Duration) {
-  beep = @caller.tick(now, [1])
-  expect beep == @model.tick(now)
-  if beep is some(sent) and sent.tone is :long {
-    @caller.hear(Answer { beeper: 1, minute: sent.minute, was_played: true })
+  ids = List.filled_by(@beepers.size, index => Int(index))
+  beep = @caller.tick(now, ids)
+  expect beep == @model.tick(now, ids)
+  if beep is some(sent) and sent.tone is :long { @send_long_beep(sent.minute, now) }
+
+  for reply in @replies.filter(reply => reply.at <= now) {
+    @caller.hear(reply.answer)
+    @model.hear(reply.answer)
   }
+
+  @replies.retain(reply => reply.at > now)
+  @record()
+}
+
+fn Race.send_long_beep(edit self, minute: Int, now: Duration) {
+  expect not @ordered.has(minute)
+  @ordered.push(minute)
+  for id, beeper in @beepers {
+    if beeper.rings { @rung.push(minute) }
+    wait = beeper.answers_after else continue
+    @replies.push(Reply {
+      at: now + wait,
+      answer: Answer { beeper: id, minute, was_played: beeper.rings },
+    })
+  }
+}
+
+// Takes the news as the event loop and the recorder do.
+fn Race.record(edit self) {
+  news = @caller.take_news()
+  expect in_order(news.signals) == in_order(replace(edit @model.signals, []))
+  if news.has_changed {
+    @posted = Snapshot { state: @caller.state(), model: @model }
+  } else {
+    expect @caller.state() == @posted.state
+  }
+
+  @unprinted.extend(news.signals)
+  if @disk is not :hung { @report.append(replace(edit @unprinted, [])) }
+  if @disk is :working and @on_disk.state != @posted.state { @on_disk = @posted }
+}
+
+fn Race.restart(edit self, stop: Stop, now: Duration, removed: Who?) {
+  if stop is :quit {
+    @caller.stop()
+    @model.settle(:interrupted)
+    @record()
+  }
+
+  if @on_disk.state != @posted.state or not @unprinted.is_empty() { @has_lost_a_save = true }
+  @unprinted.clear()
+  @replies.clear()
+
+  // Nothing can tell a caller of a beep that's ahead of both its clock and its saved state.
+  @ordered.retain(minute => minute * 1m <= now or minute < @on_disk.model.next)
+
+  rows = @model.rows.filter(row => row.bib != removed?.name)
+  state = json.decode_saved<saved.State>(json.encode(@on_disk.state))
+  @caller = Caller.restore(usual_day(), state, list_of(rows), now)
+  @model = @on_disk.model
+  @model.restart(rows, now)
 }
 
 fn Race.run_until(edit self, end: Duration) {
@@ -84,13 +185,16 @@ fn Race.take_step(edit self, step: Step) {
     :edit_row(who, is_blue, listed) =>
       @change_row(who, runner(who.name, if is_blue { "BLUE" } else { "RED" }, listed))
     :remove_row(who) => @change_row(who, none)
+    :connect(beepers) => @beepers = beepers
+    :set_disk(disk) => @disk = disk
+    :restart(stop, seconds_later, removed) => @restart(stop, now + Int(seconds_later) * 1s, removed)
   }
 
+  @record()
   @compare()
 }
 
-fn Race.compare(edit self) {
-  expect in_order(@caller.take_news().signals) == in_order(replace(edit @model.signals, []))
+fn Race.compare(self) {
   expect @caller.plan.starts == @model.starts
   expect (@caller.plan.next, @caller.plan.delay) == (@model.next, @model.delay)
   for box in 1..=@model.rules.boxes {
@@ -105,17 +209,41 @@ fn in_order(signals: [Signal]) -> List<Signal> {
   signals.sorted_by(signal => (signal.start.minute, signal.start.runner.bib[..]))
 }
 
+// Runs until everyone has started, and checks the report against the bells, without the model.
 fn Race.finish(edit self) {
-  @take_step(:resume)
-  while @model.starts.any(start => start.minute >= @model.next) { @take_step(:run_to_the_minute) }
+  for step in [Step.set_disk(:working), :resume] { @take_step(step) }
+  while not @caller.plan.waiting_bibs().is_empty() { @take_step(:run_to_the_minute) }
+  @take_step(:restart(:quit, 0, none))
+
+  signals = @report.filter(signal => signal.outcome is not :unscheduled)
+  for start in @caller.plan.starts { expect signals.any(signal => signal.start == start) }
+  for signal in signals {
+    if signal.outcome is :given { expect @rung.has(signal.start.minute) }
+  }
+
+  if @has_lost_a_save { return }
+  expect signals.size == @caller.plan.starts.size
+  for signal in signals {
+    if signal.outcome.status == "MISSED" { expect not @rung.has(signal.start.minute) }
+  }
 }
 
 test "whatever happens, the caller agrees with the model" (
   boxes: Few,
   interval: Few,
+  beepers: Beepers,
   steps: List<Step>,
 ) {
-  var race = Race(Rules { boxes, interval })
+  var race = Race(Rules { boxes, interval }, beepers)
   for step in steps { race.take_step(step) }
+  race.finish()
+}
+
+test "a restart at any point of a start leaves it reported, whatever the beeper and disk do" {
+  var race = Race(Rules { boxes: 3, interval: 2 }, [each(Beeper.all)])
+  race.take_step(:stall(88, :exact))
+  race.take_step(:set_disk(each(Disk.all)))
+  race.take_step(:run(each(1, 2, 4, 5)))
+  race.take_step(:restart(each(Stop.all), each(-10, 0, 127), none))
   race.finish()
 }
