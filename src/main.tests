@@ -1,8 +1,9 @@
 // These tests run the real main on a simulated machine.
 import json
 import server/scenarios {
-  CommandResult, HostProcess, checkpoint, close, listen_at, move_clock, read_file, remove_file,
-  run_command, set_disk_fault, start_command, wait, write, write_file,
+  CommandResult, HostProcess, checkpoint, close, heal_network, host, listen_at, move_clock,
+  partition, read_file, remove_file, run_command, set_disk_fault, start_command, wait, write,
+  write_file,
 }
 import ./protocol
 
@@ -283,6 +284,55 @@ test "a beeper skips an order that was held up on its way" with scenarios {
     order = protocol.ToDevice.beep(protocol.Order { minute: 542, tone: :long, until })
     expect send("caller", order.line()).has(answer)
     expect rings(bell) == rung
+  })
+}
+
+type Mishap = caller_freezes | beeper_freezes | network_fails | answers_are_held_up
+
+// The mishap begins 1.5 s before Ann's start, and lasts until `overrun` after it. Returns whether
+// her GO rang, and the report.
+fn start_with(mishap: Mishap, overrun: Duration) -> (Bool, List<Text>) {
+  (desk, line) = (host("desk"), host("line"))
+  desk.write_file("list.csv", usual_list)
+  line.move_clock(-7h)
+  caller = desk.start_command("call list.csv --listen 0.0.0.0:8090 --state state")
+  wait_until(2m - 10s)
+  bell = line.start_command("beeper --caller desk:8090")
+
+  wait_until(2m - 1.5s)
+  match mishap {
+    :caller_freezes => desk.pause(1.5s + overrun)
+    :beeper_freezes => line.pause(1.5s + overrun)
+    :network_fails => partition([line])
+    :answers_are_held_up => line.block_traffic_to(desk)
+  }
+
+  var in_time = ""
+  for at in [overrun, 250ms].sorted() {
+    wait_until(2m + at)
+    if at == overrun { heal_network() } else { in_time = rings(bell) }
+  }
+
+  wait(10s)
+  expect rings(bell) == in_time
+  (in_time.ends_with("GO"), report(caller))
+}
+
+test "across machines, a beep rings in time or never, and the report says which" with scenarios {
+  (mishap, overrun, has_rung, status) = each(
+    (Mishap.caller_freezes, 200ms, true, "given"),
+    (Mishap.caller_freezes, 251ms, false, "MISSED"),
+    (Mishap.beeper_freezes, 200ms, true, "given"),
+    (Mishap.beeper_freezes, 251ms, false, "MISSED"),
+    (Mishap.beeper_freezes, 4s, false, "UNCONFIRMED"),
+    (Mishap.network_fails, 200ms, true, "given"),
+    (Mishap.network_fails, 251ms, false, "MISSED"),
+    (Mishap.network_fails, 4s, false, "UNCONFIRMED"),
+    (Mishap.answers_are_held_up, 2s, true, "given"),
+    (Mishap.answers_are_held_up, 4s, true, "UNCONFIRMED"),
+  )
+  with_list(() => {
+    expect start_with(mishap, overrun) == (has_rung, ["09:02 {status} 1"])
   })
 }
 
