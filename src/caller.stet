@@ -36,10 +36,12 @@ pub type Caller {
   }
   claim every pub method except [fit_latecomer] { adds_only_listed(old @plan, @plan, @list) }
   claim every pub method except [change_list] { identical(@list, old @list) }
-  // Nobody loses their start.
+
+  // Nobody loses their start, unless their row changes or goes before they're called.
   claim every pub method {
     keeps_starts(old @plan, @plan, @list) and @plan.rules == old @plan.rules
   }
+
   // During a hold nobody starts or moves forward, and nothing else delays anyone.
   claim every pub method {
     if old @is_held or @is_held {
@@ -50,19 +52,23 @@ pub type Caller {
   }
   claim every pub method except [hold, resume] { @is_held == old @is_held }
   claim every pub method except [tick, hold] { @plan.next == old @plan.next }
+
   // A beep that's spent stays spent, even if the clock is set back.
   claim every method {
     @beeps.passed >= old @beeps.passed and @plan.next >= old @plan.next
   }
+
   // An answer is awaited only about a minute that has begun, and only for that minute's starts.
   claim if @awaited is some(sent) {
     sent.minute < @plan.next and every start in sent.starts { start.minute == sent.minute }
   }
+
   // No signal is dropped on its way to the report, and no start whose answer is awaited.
   claim every method except [take_news] { (old @news.signals).is_prefix_of(@news.signals) }
   claim every pub method {
     every start in awaited_starts(old @awaited) { is_accounted_for(self, start) }
   }
+
   // A listed time that passes unscheduled is flagged, and whoever is flagged is reported.
   claim every pub method {
     if flags_the_passed(old @plan, old @list, old @flagged) {
@@ -74,6 +80,7 @@ pub type Caller {
       (old @flagged).has(bib) or any signal in @news.signals { signal.start.runner.bib == bib }
     }
   }
+
   // Only a beeper's answer can make a start count as given.
   claim every method except [take_news, hear, settle, report] {
     gives_none(@news.signals, old @news.signals.size)
@@ -178,6 +185,7 @@ fn Caller.report_downtime(edit self) {
 pub fn Caller.state(self) -> saved.State {
   claim result.plan == @plan
     and result.is_held == @is_held
+    and result.flagged == @flagged
     and result.unanswered == awaited_starts(@awaited)
 
   unanswered = @awaited?.starts else []
