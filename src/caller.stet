@@ -424,12 +424,15 @@ pub fn Caller.fit_latecomer(edit self, bib: Str) {
     and @plan.starts[..old @plan.starts.size] == old @plan.starts
   claim @plan.next == old @plan.next
 
-  // A listed runner who has no start to come is always given one, behind the boxes.
+  // A listed runner who has no start to come is given the first vacant minute behind the boxes.
   claim if @list.get(bib) is some(row) and (old @plan).upcoming(bib) is none {
     @plan.starts.size == old @plan.starts.size + 1
       and @plan.starts.last() is some(added)
       and added.runner == row
       and added.minute >= @plan.next + @plan.rules.boxes
+      and every minute in @plan.next + @plan.rules.boxes..added.minute {
+        not schedule.has_room(old @plan.starts, @plan.rules.interval, row.course, minute)
+      }
   } else {
     @plan.starts == old @plan.starts
   }

@@ -34,6 +34,11 @@ pub type Devices {
     before ToDevice.line(message) { message is not :beep(_) }
   }
 
+  // Nor does a frame go around `refresh_boards`.
+  claim every method except [refresh_boards] {
+    before ToDevice.line(message) { message is not :show(_) }
+  }
+
 pub fn Devices.new(take listener: net.Conn) -> Devices {
   Devices { listener, links: Conns<Int>.new(limits), by_id: Map() }
 }
