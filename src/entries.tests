@@ -40,6 +40,16 @@ test "a name is corrected even in a box" {
   expect plan.runners_at(12)[0].name == "Ann"
 }
 
+test "bibs that are dealt out again move nobody out of their box" {
+  var plan = usual_plan()
+  rows = [
+    Runner { bib: "a", name: "Zed", course: "green", listed: 60 },
+    Runner { ..usual_rows()[0], bib: "b" },
+  ]
+  _ = refusals(edit plan, rows)
+  expect plan.runners_at(12) == [usual_rows()[0]]
+}
+
 test "a new row that clashes waits until the clash is mended" {
   var plan = usual_plan(), rows = usual_rows()
   rows.insert(0, runner("x", "blue", 21))
