@@ -28,6 +28,11 @@ pub fn apply(edit plan: Schedule, list: StartList) -> List<Unbooked> {
     }
   }
 
+  // Nobody is shown in another's place: a start is just as it was, or its runner is just as listed.
+  claim every start in plan.starts {
+    (old plan.starts).has(start) or list.get(start.runner.bib) == start.runner
+  }
+
   // Every row with a time gets a start or is returned, and is returned only for a true reason.
   claim every _, row in list {
     row.listed is none or is_booked(plan, row) or any refused in result { refused.runner == row }
