@@ -49,7 +49,7 @@ These hold of the caller's decisions, whatever times, lists, commands and answer
 - Runners on the same course are scheduled at least the interval apart, and nobody waits for two starts. For a saved schedule, both rules are checked at run time, when it's read.
 - Every row with a time has a start, unless that minute has passed or isn't vacant, or the runner is in a box for another start. Apart from latecomers, a new start is at its listed time plus the delay.
 - A listed runner with no start to come is always fitted in by `late`, at the earliest vacant minute behind the boxes. That moves nobody.
-- Whoever has been called, or whose row is unchanged, keeps their start and their course. Only a hold delays them.
+- Whoever has been called, or whose row is unchanged, keeps their start and their course. Only a hold delays them. A start never takes its name from a row with another course or time.
 - A hold delays all waiting runners equally, keeps each in their box or behind the boxes, and chooses no beep. It lasts until `resume`, even when the caller carries on from a saved state. A row that's first booked during a hold may still go straight into a box.
 
 **The beeps.** That the short ones come, and that an order reaches the beeper, are only tested.

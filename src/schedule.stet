@@ -187,15 +187,21 @@ pub fn Schedule.withdraw(edit self, bibs: Set<Text>) {
   @starts.retain(start => start.minute < first_uncalled or not bibs.has(start.runner.bib))
 }
 
-// Takes each runner's name from `runners`, by bib.
+// Takes each runner's name from `runners`, if nothing else in their row has changed. Otherwise the
+// bib may have gone to someone else.
 pub fn Schedule.correct_names(edit self, runners: Map<Text, Runner>) {
   claim @next == old @next and @starts.size == old @starts.size
   claim every i, was in old @starts {
     @starts[i].minute == was.minute and is_same_entry(@starts[i].runner, was.runner)
   }
 
+  claim every i, was in old @starts {
+    @starts[i] == was or runners.get(was.runner.bib) == @starts[i].runner
+  }
+
   for edit start in @starts {
-    if runners.get(start.runner.bib) is some(runner) { start.runner.name = runner.name }
+    row = runners.get(start.runner.bib) else continue
+    if row == Runner { ..start.runner, name: row.name } { start.runner.name = row.name }
   }
 }
 
