@@ -38,3 +38,8 @@ test "a course is the same however its accents are encoded" {
   runners = parse("bib,name,course,start\n1,Ann,Blå,\n2,Bo,Bla\u{30a},\n", usual_day())
   expect runners["1"].course == runners["2"].course
 }
+
+test "a doubled space doesn't make another course" {
+  runners = parse("bib,name,course,start\n1,Ann,Blue Long,\n2,Bo,Blue  Long,\n", usual_day())
+  expect runners["1"].course == runners["2"].course
+}
