@@ -43,3 +43,30 @@ test "a doubled space doesn't make another course" {
   runners = parse("bib,name,course,start\n1,Ann,Blue Long,\n2,Bo,Blue  Long,\n", usual_day())
   expect runners["1"].course == runners["2"].course
 }
+
+table Gap  | text: Str {
+  space    | " "
+  tab      | "\t"
+  no_break | "\u{a0}"
+  thin     | "\u{2009}"
+}
+
+table Invisible | text: Str {
+  nothing       | ""
+  zero_width    | "\u{200b}"
+  soft_hyphen   | "\u{ad}"
+  direction     | "\u{200e}"
+  byte_order    | "\u{feff}"
+}
+
+test "a course is the same however it's spaced, and whatever can't be seen in it" (
+  gap: Gap,
+  more_gaps: List<Gap>,
+  invisible: Invisible,
+) {
+  padding = more_gaps.map(more => more.text).join("")
+  typed =
+    [padding[..], "Bla", "\u{30a}", gap.text, padding[..], "2", padding[..]].join(invisible.text)
+  expect parse("bib,name,course,start\n1,Ann,{typed},\n", usual_day())["1"].course == "BLÅ 2"
+  expect problem("1,Ann,{invisible.text}{padding},") == "line 2: the course is missing"
+}
