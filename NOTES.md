@@ -20,7 +20,7 @@
 ## Other rules
 The start list
 - It's UTF-8, with commas, semicolons or tabs. Other columns are ignored, and so are rows whose name is blank or "Vacant".
-- Courses are compared without regard to case, and shown in capitals.
+- Courses are compared without regard to case, the width of their spaces or invisible characters, and shown in capitals.
 - Times are whole minutes in local time on `--date`, and 24:05 is five past the next midnight. A time that the clocks show twice means the first. A runner with no time waits for `late`.
 - Listed times never include holds. The delay is added to every row, even a new one.
 - A change counts once the file has read the same twice, a second apart, and not from 2 s before a minute to 1 s after it. A list with any mistake is refused whole, and the last good one stays in force.

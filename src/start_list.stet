@@ -39,9 +39,9 @@ fn read_rows(text: Str, day: RaceDay) -> StartList {
 fn is_vacancy(rows: csv.Reader) -> Bool { cell(rows, "name").lower_ascii() is "" | "vacant" }
 
 fn read_runner(rows: csv.Reader, day: RaceDay) -> Runner {
-  for column in ["bib", "course"] {
-    if cell(rows, column).is_empty() { fail bad_row(rows, "the {column} is missing") }
-  }
+  (bib, course) = (cell(rows, "bib"), course_name(cell(rows, "course")))
+  if bib.is_empty() { fail bad_row(rows, "the bib is missing") }
+  if course.is_empty() { fail bad_row(rows, "the course is missing") }
 
   start = cell(rows, "start")
   listed = day.read_minute(start)
@@ -49,9 +49,13 @@ fn read_runner(rows: csv.Reader, day: RaceDay) -> Runner {
     fail bad_row(rows, "{start} isn't a start minute, such as 10:04")
   }
 
-  // "Blue" and "blue" have to count as one course, or their runners could start together.
-  course = unicode.nfc(unicode.upper(cell(rows, "course")))
-  Runner { bib: cell(rows, "bib"), name: cell(rows, "name"), course, listed }
+  Runner { bib, name: cell(rows, "name"), course, listed }
+}
+
+// "Blue 2" and "blue  2" have to count as one course, or their runners could start together.
+fn course_name(typed: Str) -> Text {
+  visible = unicode.split_where(typed, unicode.is_default_ignorable).join("")
+  unicode.nfc(unicode.upper(unicode.words(visible).join(" ")))
 }
 
 fn cell(rows: csv.Reader, column: Str) -> Str {
