@@ -289,9 +289,9 @@ test "a beeper skips an order that was held up on its way" with scenarios {
 
 type Mishap = caller_freezes | beeper_freezes | network_fails | answers_are_held_up
 
-// The mishap begins 1.5 s before Ann's start, and lasts until `overrun` after it. Returns whether
+// The mishap begins `lead` before Ann's start, and lasts until `overrun` after it. Returns whether
 // her GO rang, and the report.
-fn start_with(mishap: Mishap, overrun: Duration) -> (Bool, List<Text>) {
+fn start_with(mishap: Mishap, overrun: Duration, lead: Duration = 1.5s) -> (Bool, List<Text>) {
   (desk, line) = (host("desk"), host("line"))
   desk.write_file("list.csv", usual_list)
   line.move_clock(-7h)
@@ -299,10 +299,10 @@ fn start_with(mishap: Mishap, overrun: Duration) -> (Bool, List<Text>) {
   wait_until(2m - 10s)
   bell = line.start_command("beeper --caller desk:8090")
 
-  wait_until(2m - 1.5s)
+  wait_until(2m - lead)
   match mishap {
-    :caller_freezes => desk.pause(1.5s + overrun)
-    :beeper_freezes => line.pause(1.5s + overrun)
+    :caller_freezes => desk.pause(lead + overrun)
+    :beeper_freezes => line.pause(lead + overrun)
     :network_fails => partition([line])
     :answers_are_held_up => line.block_traffic_to(desk)
   }
@@ -333,6 +333,12 @@ test "across machines, a beep rings in time or never, and the report says which"
   )
   with_list(() => {
     expect start_with(mishap, overrun) == (has_rung, ["09:02 {status} 1"])
+  })
+}
+
+test "a stall that's over before the minute doesn't cost its start" with scenarios {
+  with_list(() => {
+    expect start_with(:caller_freezes, -100ms, lead: 900ms) == (true, ["09:02 given 1"])
   })
 }
 
