@@ -342,6 +342,14 @@ test "a stall that's over before the minute doesn't cost its start" with scenari
   })
 }
 
+test "whatever went wrong, and for however long, a start is given if it's over" with scenarios {
+  mishap = each(Mishap.all)
+  (lead, overrun) = (each(900ms, 3.1s, 3.6s, 4.1s, 7.6s), each(-150ms, -600ms))
+  with_list(() => {
+    expect start_with(mishap, overrun, lead) == (true, ["09:02 given 1"])
+  })
+}
+
 test "a restart flags the starts that it missed, and repeats none" with scenarios {
   with_list(() => {
     first = start_caller()
