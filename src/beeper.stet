@@ -8,8 +8,12 @@ import ./countdown { Tone }
 import ./link { Link }
 import ./protocol { Order }
 
-// The caller works out each beep's deadline from the latest of these reports.
-const clock_report_interval = 500ms
+// The caller works out each beep's deadline from the latest of these reports. After a stall that
+// may be a whole interval old, which is lost from the beep's 250 ms.
+const clock_report_interval = 100ms
+
+// Any start that falls in this wait is missed.
+const retry_delay = 100ms
 
 // A Linux console takes the bell's pitch and length from these escapes. Other terminals ignore
 // them.
@@ -42,7 +46,7 @@ pub fn run(caller: settings.Peer) {
       last_problem = "{e}"
     }
 
-    if tasks.sleep(link.retry_delay) is not :woke { return }
+    if tasks.sleep(retry_delay) is not :woke { return }
   }
 }
 
@@ -54,7 +58,7 @@ fn follow(caller: settings.Peer, edit last_problem: Text) {
       report_at = Clock.monotonic() + clock_report_interval
     }
 
-    for message in connection.receive(clock_report_interval) {
+    for message in connection.receive(report_at - Clock.monotonic()) {
       if message is :beep(order) { obey(order, connection) }
       if not last_problem.is_empty() { io.print_error("connected") }
       last_problem.clear()

@@ -10,6 +10,8 @@ import ./protocol { Frame }
 
 const clear_screen = "\u{1b}[H\u{1b}[J"
 
+const retry_delay = 1s
+
 // Shows the box, and reconnects whenever it has to.
 pub fn run(caller: settings.Peer, box: Int) {
   loop {
@@ -18,7 +20,7 @@ pub fn run(caller: settings.Peer, box: Int) {
       draw("BOX {box}    NO CONNECTION\n\n{e}\n")
     }
 
-    if tasks.sleep(link.retry_delay) is not :woke { return }
+    if tasks.sleep(retry_delay) is not :woke { return }
   }
 }
 

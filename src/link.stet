@@ -11,8 +11,6 @@ import ./protocol { ToCaller, ToDevice }
 // The caller speaks at least once a second, so a longer silence means that it's gone or stalled.
 const max_silence = 3s
 
-pub const retry_delay = 1s
-
 // Unlike a link's other failures, this one won't be mended by connecting again.
 pub data Refused { reason: Text }
 

@@ -345,8 +345,11 @@ test "a stall that's over before the minute doesn't cost its start" with scenari
 test "whatever went wrong, and for however long, a start is given if it's over" with scenarios {
   mishap = each(Mishap.all)
   (lead, overrun) = (each(900ms, 3.1s, 3.6s, 4.1s, 7.6s), each(-150ms, -600ms))
+
+  // If the network lost a request to connect, TCP itself waits a second before it asks again.
+  tcp_wait = if mishap is :network_fails | :answers_are_held_up and lead > 3.5s { 1s } else { 0s }
   with_list(() => {
-    expect start_with(mishap, overrun, lead) == (true, ["09:02 given 1"])
+    expect start_with(mishap, overrun - tcp_wait, lead + tcp_wait) == (true, ["09:02 given 1"])
   })
 }
 

@@ -17,7 +17,7 @@ pub data Order { minute: Int, tone: Tone, until: Int }
 
 pub type ToCaller =
   | box(Int)              // This device is the board of that box.
-  | clock(BeeperTime)     // This device is a beeper, and that's its time.
+  | clock(BeeperTime)     // This device is a beeper, and that's its time. Send it every 100 ms.
   | played(minute: Int)   // It has played that minute's long beep.
   | skipped(minute: Int)  // It was too late for that.
 
