@@ -287,17 +287,23 @@ test "a beeper skips an order that was held up on its way" with scenarios {
   })
 }
 
-type Mishap = caller_freezes | beeper_freezes | network_fails | answers_are_held_up
-
-// The mishap begins `lead` before Ann's start, and lasts until `overrun` after it. Returns whether
-// her GO rang, and the report.
-fn start_with(mishap: Mishap, overrun: Duration, lead: Duration = 1.5s) -> (Bool, List<Text>) {
+// Returns the caller on "desk" and a beeper on "line", 10 s before Ann's start.
+fn start_on_two_machines() -> (HostProcess, HostProcess) {
   (desk, line) = (host("desk"), host("line"))
   desk.write_file("list.csv", usual_list)
   line.move_clock(-7h)
   caller = desk.start_command("call list.csv --listen 0.0.0.0:8090 --state state")
   wait_until(2m - 10s)
-  bell = line.start_command("beeper --caller desk:8090")
+  (caller, line.start_command("beeper --caller desk:8090"))
+}
+
+type Mishap = caller_freezes | beeper_freezes | network_fails | answers_are_held_up
+
+// The mishap begins `lead` before Ann's start, and lasts until `overrun` after it. Returns whether
+// her GO rang, and the report.
+fn start_with(mishap: Mishap, overrun: Duration, lead: Duration = 1.5s) -> (Bool, List<Text>) {
+  (caller, bell) = start_on_two_machines()
+  (desk, line) = (host("desk"), host("line"))
 
   wait_until(2m - lead)
   match mishap {
@@ -350,6 +356,20 @@ test "whatever went wrong, and for however long, a start is given if it's over" 
   tcp_wait = if mishap is :network_fails | :answers_are_held_up and lead > 3.5s { 1s } else { 0s }
   with_list(() => {
     expect start_with(mishap, overrun - tcp_wait, lead + tcp_wait) == (true, ["09:02 given 1"])
+  })
+}
+
+test "an answer that arrives while the caller is stalled still counts" with scenarios {
+  stall = each(1s, 4s, 15s, 70s)
+  with_list(() => {
+    (caller, bell) = start_on_two_machines()
+    wait_until(2m - 100ms)
+    host("line").block_traffic_to(host("desk"))
+    wait_until(2m + 50ms)
+    host("desk").pause(stall)
+    heal_network()
+    wait(stall + 1s)
+    expect rings(bell) == one_start and report(caller)[0] == "09:02 given 1"
   })
 }
 
