@@ -37,7 +37,7 @@ The official
 
 Signals and devices
 - A minute in which nobody starts is silent. Only the long beep is reported, and a missed short one is just dropped.
-- A start is given if any beeper confirms it within 3 s.
+- A start is given if any beeper confirms it within 3 s, or by the end of a stall that outlasts them.
 - A board that hears nothing for 3 s shows NO CONNECTION in place of its names. It tries to connect again each second, and a beeper ten times a second.
 - At most 512 devices are connected at once, and one that sends nonsense is disconnected.
 - A clock that jumps forward counts as a stall. After one that jumps back, the caller waits for it to catch up.

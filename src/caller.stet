@@ -22,10 +22,10 @@ pub type Caller {
   pub readonly day: RaceDay,
   pub readonly plan: Schedule,
   pub readonly is_held: Bool = false,
+  pub readonly awaited: Awaited? = none,
   list: StartList,
   beeps: Countdown,
   last_tick: Duration,
-  awaited: Awaited? = none,
   flagged: Set<Text> = Set(),   // the bibs that have been reported as never scheduled
   warnings: Set<Text> = Set(),  // what's still wrong with the list, so that it's said only once
   news: News = News {},
@@ -202,7 +202,7 @@ pub fn Caller.take_news(edit self) -> News {
 pub fn Caller.tell(edit self, take notice: Text) { @news.notices.push(notice) }
 
 // Moves straight to `now`, however long ago the last tick was, and returns the beep to send to
-// `beepers` at once. Call it on every second, and before any other method.
+// `beepers` at once. Call it on every second, and before any other method but `hear`.
 pub fn Caller.tick(edit self, now: Duration, beepers: [BeeperId]) -> Beep? {
   claim if result is some(beep) { 0 <= now.micros() - beep.due.micros() <= 250_000 }
   claim if old @is_held { result is none }

@@ -69,6 +69,7 @@ fn StartLine.call(edit self, stops: sockets.SignalQueue) {
     // What has fallen due comes first, so that nothing is decided on a time from before a stall.
     now = clocks.read(@caller.day)
     wake_at = now.wall.round_down(1s) + 1s
+    if @caller.awaited is some(sent) and sent.has_expired(now.race_time) { @hear_last_answers() }
     due = @caller.tick(now.race_time, @devices.beepers())
     if due is some(beep) { @devices.send_beep(beep, now) }
 
@@ -82,6 +83,14 @@ fn StartLine.call(edit self, stops: sockets.SignalQueue) {
 
   @caller.stop()
   @post_news()
+}
+
+// An answer may have come during a stall, and a wait that its timer ended hasn't read it. The
+// connections are read only once the earlier events have been taken.
+fn StartLine.hear_last_answers(edit self) {
+  @devices.take_events(edit @caller)
+  tasks.limit_waits(0s, () => @devices.wait())
+  @devices.take_events(edit @caller)
 }
 
 // It sleeps for a second at most, in case the clock has been set back.

@@ -4,6 +4,7 @@ import os
 import pty
 import select
 import signal
+import socket
 import termios
 from concurrent.futures import ThreadPoolExecutor
 
@@ -33,6 +34,20 @@ def frozen_caller(race):
     race.expect("board.stdout", "Start at 10:01")
     race.wait_until(2)
     assert "GO" not in race.read("beeper.stdout")
+
+
+def caller_frozen_before_the_answer(race):
+    caller = race.caller()
+    race.wait_until(-2)
+    with socket.create_connection(race.address.split(":"), timeout=30) as beeper:
+        beeper.sendall(b'{"clock":0}\n')
+        assert any('"long"' in line for line in beeper.makefile())
+        caller.send_signal(signal.SIGSTOP)
+        race.wait_until(0.5)
+        beeper.sendall(b'{"played":600}\n')
+    race.wait_until(4)
+    caller.send_signal(signal.SIGCONT)
+    race.expect("caller.stdout", "10:00,given,1,Ann,BLUE,")
 
 
 def frozen_beeper(race):
@@ -71,6 +86,7 @@ def run(index, case):
 
 
 cases = [
-    frozen_caller, frozen_beeper, paused_beeper_terminal, paused_official_terminal_and_frozen_board]
+    frozen_caller, caller_frozen_before_the_answer, frozen_beeper, paused_beeper_terminal,
+    paused_official_terminal_and_frozen_board]
 with ThreadPoolExecutor(len(cases)) as pool:
     list(pool.map(run, range(len(cases)), cases))
