@@ -430,6 +430,20 @@ test "a disk that's full or has hung delays no beep" with scenarios {
   })
 }
 
+test "a start that was given is in the report, whatever the state's disk does" with scenarios {
+  with_list(() => {
+    caller = start_caller()
+    wait(5s)
+    set_disk_fault(each(:full, :error, :slow(5m), :stalled("state")))
+    wait_until(2m - 10s)
+    _ = start_beeper()
+    wait_until(3m + 1s)
+    caller.signal(:kill)
+    expect report(caller) == ["09:02 given 1", "09:03 given 2"]
+    set_disk_fault(:ok)
+  })
+}
+
 fn refusal(options: Str) -> Text {
   caller = start_caller(options)
   expect caller.wait_for_exit(1s) == 2

@@ -70,14 +70,15 @@ def paused_beeper_terminal(race):
 
 def paused_official_terminal_and_frozen_board(race):
     _, terminal = paused_terminal()
-    race.caller(stderr=terminal)
+    caller = race.caller(stderr=terminal)
     race.beeper()
     board = race.board(1)
     race.wait_until(-3)
     board.send_signal(signal.SIGSTOP)
     race.expect("beeper.stdout", "GO")
-    termios.tcflow(terminal, termios.TCOON)
     race.expect("caller.stdout", "10:00,given,1,Ann,BLUE,")
+    caller.stdin.write(b"hold\n")
+    race.expect("state/state.json", '"is_held":true')
 
 
 def run(index, case):
