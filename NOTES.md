@@ -33,7 +33,7 @@ The start list
 The official
 - `late` is refused while the runner still has a start to come, and the reply says where they should be. The caller can't know who really left, so it takes the official's word after that.
 - A hold costs no time while the boxes are empty and nobody is due to be called. After `resume`, the next start is at least 10 s away.
-- A reply comes after its change is saved, or after a warning that it wasn't. A disk or an output that hangs delays the replies, the saves and the report, but not the commands, the beeps or the boards.
+- A reply comes after its change is saved, or after a warning that it wasn't. The report is written first, then the state, and then the replies. One that hangs delays those after it, but not the commands, the beeps or the boards.
 
 Signals and devices
 - A minute in which nobody starts is silent. Only the long beep is reported, and a missed short one is just dropped.

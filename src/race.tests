@@ -32,7 +32,7 @@ table Beeper                       | rings: Bool | answers_after: Duration? {
 
 type Beepers = List<Beeper> where it.size <= 3
 
-// A full disk takes no saves, and one that has hung holds up the report too.
+// A full disk takes no saves, and if the report's disk has hung, that holds up the saves too.
 type Disk = working | full | hung
 
 type Stop = quit | crash

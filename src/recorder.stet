@@ -1,4 +1,6 @@
-// Does the caller's writing in a task of its own, so that a slow reader or disk delays no beep.
+// Does the caller's writing, so that a slow reader or disk delays no beep. A batch passes through a
+// task for its rows, one for its state and one for its notices. In that order, a crash may repeat a
+// row but can't lose one, and can't undo what the official has been told.
 import cores
 import exec
 import io
@@ -12,8 +14,10 @@ pub data Batch { report: Text = "", state: saved.State? = none, notices: List<Te
 const posted = tasks.Notify.new()
 
 pub shared port Outbox = Backlog { post, close, is_ready, collect }
+shared port Unsaved = Backlog { post, close, is_ready, collect }
+shared port Unsaid = Backlog { post, close, is_ready, collect }
 
-// Whatever is posted while the recorder is busy is merged into one batch.
+// Whatever is posted while a task is busy is merged into one batch.
 pub type Backlog { batch: Batch? = none, is_closed: Bool = false }
 
 pub fn Backlog.new() -> Backlog { Backlog {} }
@@ -47,33 +51,68 @@ fn Backlog.collect(edit self) -> Batch? { @batch.take() }
 
 // Writes what's posted until the outbox is closed, and returns whether all of it was written.
 pub fn record(state_folder: Path) -> Bool {
-  // A state is saved only after the rows that came with it have gone to the report.
-  claim before save(_, state, _) {
+  claim never uses Unsaved.post except [write_reports]
+  claim never uses files except [save_states]
+
+  with Unsaved = Backlog(), Unsaid = Backlog() {
+    (is_report_whole, is_saved, _) =
+      tasks.all(() => write_reports(), () => save_states(state_folder), () => say_notices())
+    is_report_whole and is_saved
+  }
+}
+
+fn write_reports() -> Bool {
+  // The report waits for neither the state's disk nor the official's terminal.
+  claim saved.save never called and Official.say never called
+
+  // A state is passed on only after the rows that came with it have gone to the report.
+  claim before Unsaved.post(passed) {
     last Outbox.collect returned some(batch)
-      and batch.state == state
-      and last write_report(rows, _) returned _
+      and batch.state == passed.state
+      and last write_report(rows) returned _
       and rows == batch.report
   }
 
-  official = Official()
-  var is_report_whole = true, is_saved = true
+  var is_whole = true
   while posted.wait_until(forever, () => Outbox.is_ready()) {
     batch = Outbox.collect() else break
-
-    // In this order, a crash may repeat a row but can't lose one, and can't undo what the official
-    // has been told.
-    if not write_report(batch.report, official) { is_report_whole = false }
-    if batch.state is some(state) { is_saved = save(state_folder, state, official) }
-    for notice in batch.notices { official.say(notice) }
+    if not write_report(batch.report) { is_whole = false }
+    Unsaved.post(Batch { state: batch.state, notices: batch.notices })
   }
 
-  is_report_whole and is_saved
+  Unsaved.close()
+  is_whole
+}
+
+fn save_states(folder: Path) -> Bool {
+  claim Official.say never called
+  claim before saved.save(_, state) {
+    last Unsaved.collect returned some(batch) and batch.state == state
+  }
+
+  var is_saved = true
+  while posted.wait_until(forever, () => Unsaved.is_ready()) {
+    batch = Unsaved.collect() else break
+    if batch.state is some(state) { is_saved = save(folder, state) }
+    Unsaid.post(Batch { notices: batch.notices })
+  }
+
+  Unsaid.close()
+  is_saved
+}
+
+fn say_notices() {
+  official = Official()
+  while posted.wait_until(forever, () => Unsaid.is_ready()) {
+    batch = Unsaid.collect() else break
+    for notice in batch.notices { official.say(notice) }
+  }
 }
 
 // A save that fails is made up for by the next, which comes within a minute.
-fn save(folder: Path, state: saved.State, official: Official) -> Bool {
+fn save(folder: Path, state: saved.State) -> Bool {
   cores.without_blocking(() => saved.save(folder, state)) catch e {
-    official.say("NOT SAVED, so a restart would forget the latest changes: {e}")
+    warn("NOT SAVED, so a restart would forget the latest changes: {e}")
     return false
   }
 
@@ -81,15 +120,17 @@ fn save(folder: Path, state: saved.State, official: Official) -> Bool {
 }
 
 // The start goes on without its report, whose rows are then shown to the official instead.
-fn write_report(rows: Str, official: Official) -> Bool {
+fn write_report(rows: Str) -> Bool {
   if rows.is_empty() { return true }
   io.write_stdout(rows) catch e {
-    for row in rows.lines() { official.say("not in the report ({e.reason}): {row}") }
+    for row in rows.lines() { warn("not in the report ({e.reason}): {row}") }
     return false
   }
 
   true
 }
+
+fn warn(take notice: Text) { Unsaid.post(Batch { notices: [notice] }) }
 
 // Standard error. A plain print would stop every task while the terminal is paused.
 type Official { stream: net.ConnId? }
