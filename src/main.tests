@@ -1,9 +1,9 @@
 // These tests run the real main on a simulated machine.
 import json
 import server/scenarios {
-  CommandResult, HostProcess, checkpoint, close, heal_network, host, listen_at, move_clock,
-  partition, read_file, remove_file, run_command, set_disk_fault, start_command, wait, write,
-  write_file,
+  CommandResult, DiskFault, HostProcess, checkpoint, close, heal_network, host, listen_at,
+  move_clock, partition, read_file, remove_file, run_command, set_disk_fault, start_command, wait,
+  write, write_file,
 }
 import ./protocol
 
@@ -441,6 +441,23 @@ test "a start that was given is in the report, whatever the state's disk does" w
     caller.signal(:kill)
     expect report(caller) == ["09:02 given 1", "09:03 given 2"]
     set_disk_fault(:ok)
+  })
+}
+
+test "a stop saves what an earlier save couldn't" with scenarios {
+  (fault, stop) = (each(DiskFault.full, DiskFault.error), each("quit", "Ctrl-C"))
+  with_list(() => {
+    first = start_caller()
+    wait_until(2m + 5s)
+    set_disk_fault(fault)
+    expect ask(first, "late 1\nhold").contains("NOT SAVED")
+    set_disk_fault(:ok)
+    if stop == "quit" { first.type_text("quit\n") } else { first.signal(:int) }
+    wait(1s)
+
+    second = start_caller()
+    expect ask(second, "status").contains("HELD") and ask(second, "late 1").contains("isn't late")
+    expect first.exit_code() == 0
   })
 }
 
