@@ -314,11 +314,12 @@ pub fn Caller.hear(edit self, answer: Answer) {
   if awaited.hear(answer) is some(outcome) { @settle(outcome) }
 }
 
-// Gives up on any answer that's still to come.
+// Gives up on any answer that's still to come, and asks for a save in case the last one failed.
 pub fn Caller.stop(edit self) {
   claim @awaited is none
 
   @settle(:interrupted)
+  @news.has_changed = true
 }
 
 fn Caller.settle(edit self, outcome: Outcome) {

@@ -109,7 +109,7 @@ fn say_notices() {
   }
 }
 
-// A save that fails is made up for by the next, which comes within a minute.
+// A save that fails is made up for by the next, which comes within a minute or at the stop.
 fn save(folder: Path, state: saved.State) -> Bool {
   cores.without_blocking(() => saved.save(folder, state)) catch e {
     warn("NOT SAVED, so a restart would forget the latest changes: {e}")
