@@ -115,6 +115,21 @@ test "a list that's half saved withdraws nobody" with scenarios {
   })
 }
 
+test "a list that's half saved at a restart withdraws nobody" with scenarios {
+  with_list(() => {
+    move_clock(2m + 5s)
+    first = start_caller()
+    expect ask(first, "late 1\nquit").contains("bib 1 is fitted in")
+
+    write_file("list.csv", "bib,name,course,start\n")
+    second = start_caller()
+    wait(900ms)
+    write_file("list.csv", usual_list)
+    wait(5s)
+    expect ask(second, "late 1").contains("isn't late")
+  })
+}
+
 test "a change to the list waits for the start beep to pass" with scenarios {
   with_list(() => {
     caller = start_caller()
