@@ -130,6 +130,33 @@ test "a list that's half saved at a restart withdraws nobody" with scenarios {
   })
 }
 
+// Cuts the list short, for good or for a moment. Returns who is said to have lost a start, and then
+// the status.
+fn after_cutting_list(kept_rows: Int, is_for_good: Bool, is_restarted: Bool) -> List<Text> {
+  write_file("list.csv", usual_list)
+  command = "call list.csv --listen 127.0.0.1:8090 --state {is_restarted}"
+  var caller = start_command(command)
+  _ = ask(caller, if is_restarted { "late 1\nquit" } else { "late 1" })
+
+  write_file("list.csv", usual_list.lines()[..1 + kept_rows].join("\n"))
+  if is_restarted { caller = start_command(command) }
+  wait(900ms)
+  if not is_for_good { write_file("list.csv", usual_list) }
+  wait(5s)
+
+  losses = caller.stderr().lines().filter(line => line.contains("no longer")).join("\n")
+  [losses, ask(caller, "status\nquit").cut(' ').1 else "no status"]
+}
+
+test "a restart takes a changed list just as a running caller does" with scenarios {
+  (kept_rows, is_for_good) = (each(0..=4), each(false, true))
+  with_list(() => {
+    move_clock(2m + 5s)
+    expect after_cutting_list(kept_rows, is_for_good, is_restarted: true)
+      == after_cutting_list(kept_rows, is_for_good, is_restarted: false)
+  })
+}
+
 test "a change to the list waits for the start beep to pass" with scenarios {
   with_list(() => {
     caller = start_caller()
