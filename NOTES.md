@@ -44,6 +44,7 @@ Signals and devices
 
 Restarts
 - A state folder belongs to one race, and is refused with another date, interval or number of boxes. So a restart after midnight needs `--date`.
+- A restart needs a good list. If that changes or drops a waiting runner's row, it first waits for the file to read the same twice.
 - A hold lasts through a restart. Otherwise the first minute that passed meanwhile is unconfirmed, and later ones are missed.
 - A restart knows only what was saved. If the disk was full or had hung, starts that were given since the last save are reported as unconfirmed or missed. If the clock has also gone back, their beeps can come again.
 - Each run prints the report's header. After a crash a start may be reported twice, and its first row stands.

@@ -159,14 +159,16 @@ pub fn Caller.restore(
   saved.State { plan, is_held, flagged, unanswered, .. } = take state
   var caller = Caller { day, plan, is_held, flagged, list, beeps: Countdown(now), last_tick: now }
   caller.report(unanswered, :interrupted)
+  if not is_held { caller.report_downtime() }
+
+  waiting = caller.plan.waiting_bibs()
   if is_held {
     caller.extend_hold()
     caller.tell("the start is still held")
-  } else {
-    caller.report_downtime()
   }
 
   caller.follow_list()
+  caller.tell_lost_starts(waiting)
   caller
 }
 
@@ -347,6 +349,10 @@ pub fn Caller.change_list(edit self, take list: StartList) {
   @tell("the start list now has {@list.size.with_noun("runner", "runners")}")
   waiting = @plan.waiting_bibs()
   @follow_list()
+  @tell_lost_starts(waiting)
+}
+
+fn Caller.tell_lost_starts(edit self, waiting: Set<Text>) {
   for bib in waiting.difference(@plan.waiting_bibs()) { @tell("bib {bib} no longer has a start") }
 }
 

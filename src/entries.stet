@@ -83,7 +83,7 @@ fn is_as_listed(runner: Runner, list: StartList) -> Bool {
 }
 
 // The runners who are waiting for a start that the list no longer gives them.
-fn outdated_bibs(plan: Schedule, list: StartList) -> Set<Text> {
+pub fn outdated_bibs(plan: Schedule, list: StartList) -> Set<Text> {
   claim every start in plan.starts {
     if start.minute >= plan.next {
       result.has(start.runner.bib) == not is_listed(start.runner, list)

@@ -5,17 +5,19 @@ import io
 import net
 import settings
 import system
+import tasks
 import time
 import zone
 import ./beeper
 import ./board
 import ./caller { Caller }
 import ./devices { Devices }
+import ./entries
 import ./race_day { RaceDay }
 import ./saved
-import ./schedule { Minutes, Rules }
+import ./schedule { Minutes, Rules, Schedule }
 import ./start_line
-import ./start_list
+import ./start_list { StartList }
 
 // Drives the clocks, name boards and beeps of an orienteering start.
 type Command =
@@ -39,13 +41,30 @@ Command is cli.Cli
 Call is cli.Cli { state as "--state FOLDER" }
 Device is cli.Cli
 
+data ListFile { contents: Text, list: StartList }
+
+fn read_list(path: Path, day: RaceDay) -> ListFile {
+  contents = io.read_text(path)
+  list = start_list.parse(contents, day) catch start_list.BadList(bad) {
+    fail error.other("{path.display()}: {system.unquoted_line(bad.message)}")
+  }
+
+  ListFile { contents, list }
+}
+
+// A list that would cost anyone their start may be half saved, so it has to read the same twice.
+// Any other is taken at once, since a restart's wait can cost a beep.
+fn confirm_list(edit file: ListFile, path: Path, day: RaceDay, plan: Schedule) {
+  while not entries.outdated_bibs(plan, file.list).is_empty() and tasks.sleep(1s) is :woke {
+    earlier = replace(edit file, read_list(path, day))
+    if file.contents == earlier.contents { return }
+  }
+}
+
 fn call(list_path: Path, options: Call) -> u8 {
   local = zone.local(system.time_zone())
   day = RaceDay(options.date else local.to_local(Clock.now()).date, local)
-  contents = io.read_text(list_path)
-  list = start_list.parse(contents, day) catch start_list.BadList(bad) {
-    fail error.other("{list_path.display()}: {system.unquoted_line(bad.message)}")
-  }
+  var file = read_list(list_path, day)
 
   rules = Rules { boxes: options.boxes, interval: options.interval }
   folder = options.state.path()
@@ -55,14 +74,16 @@ fn call(list_path: Path, options: Call) -> u8 {
   }
 
   earlier = saved.load(folder, day.date, rules)
+  if earlier is some(state) { confirm_list(edit file, list_path, day, state.plan) }
+
   devices = Devices(net.listen(options.listen.host, options.listen.port))
   now = day.time_at(Clock.now())
   caller = match earlier {
-    some(state) => Caller.restore(day, state, list, now)
-    none => Caller(day, rules, list, now)
+    some(state) => Caller.restore(day, state, file.list, now)
+    none => Caller(day, rules, file.list, now)
   }
 
-  if start_line.run(caller, devices, list_path, contents, folder) { 0 } else { 3 }
+  if start_line.run(caller, devices, list_path, file.contents, folder) { 0 } else { 3 }
 }
 
 fn run(command: Command) -> u8 {
