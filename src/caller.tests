@@ -108,6 +108,15 @@ test "a clash is pointed out once, and flagged if it's never mended" {
   ]
 }
 
+test "a new time that passes unscheduled is flagged too" {
+  var rows = usual_rows() + [runner("x", "BLUE", 580)]
+  var caller = Caller(usual_day(), usual_rules, list_of(rows), 590m)
+  rows[4].listed = 601
+  caller.change_list(list_of(rows))
+  _ = caller.run_until(601m)
+  expect caller.outcomes() == "x@580:unscheduled a@600:given b@601:given x@601:unscheduled"
+}
+
 test "a hold is silent, and everyone then starts in their old order and spacing" {
   var caller = usual_caller()
   _ = caller.run_until(600m + 57s)
