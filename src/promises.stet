@@ -21,11 +21,13 @@ spec fn is_blocked(plan: Schedule, row: Runner, minute: Int) -> Bool {
     }
 }
 
-// A row whose time has passed is flagged, unless its runner has had a start or has one to come.
+// A row whose runner has no start at all is flagged once its time has passed, and not before. So
+// the flag for a time that was missed can't stand in for a later one.
 pub spec fn flags_the_passed(plan: Schedule, list: StartList, flagged: Set<Text>) -> Bool {
   every bib, row in list {
-    if row.listed is some(listed) and listed + plan.delay < plan.next {
-      flagged.has(bib) or any start in plan.starts { start.runner.bib == bib }
+    if row.listed is some(listed) {
+      flagged.has(bib) == (listed + plan.delay < plan.next)
+        or any start in plan.starts { start.runner.bib == bib }
     }
   }
 }
