@@ -25,7 +25,7 @@ The start list
 - Listed times never include holds. The delay is added to every row, even a new one.
 - A change counts once the file has read the same twice, a second apart, and not from 2 s before a minute to 1 s after it. A list with any mistake is refused whole, and the last good one stays in force.
 - A row that's too close to another start on its course isn't scheduled. The start that's already booked wins, or else the earlier row. The official is told, and can mend the list or use `late`.
-- A listed start that passes unscheduled is reported once as missed, unless its runner has had another start.
+- A listed start that passes unscheduled is reported once as missed, unless its runner has had another start. So is a new time that they're then given, if it was still to come.
 - A new or changed row may go straight into a box, if its minute is vacant.
 - A runner is known by their bib. A new name reaches a start that has been called only if the row's course and time are unchanged.
 - A runner who has been called keeps that start even if their row changes or goes. A new time then becomes a second start, once the first has passed.

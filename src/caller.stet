@@ -2,7 +2,8 @@
 import ./countdown { Beep, Countdown, is_on_the_minute }
 import ./entries { Unbooked }
 import ./promises {
-  adds_only_listed, books_the_list, first_minute, flags_the_passed, keeps_boxes, keeps_starts,
+  adds_only_listed, books_the_list, first_minute, flags_none_early, flags_the_passed, keeps_boxes,
+  keeps_starts,
 }
 import ./protocol { Frame, Name }
 import ./race_day { RaceDay, minute_of }
@@ -26,7 +27,7 @@ pub type Caller {
   list: StartList,
   beeps: Countdown,
   last_tick: Duration,
-  flagged: Set<Text> = Set(),   // the bibs that have been reported as never scheduled
+  flagged: Set<Text> = Set(),   // the bibs whose listed time has been reported as unscheduled
   warnings: Set<Text> = Set(),  // what's still wrong with the list, so that it's said only once
   news: News = News {},
 }
@@ -362,9 +363,11 @@ fn Caller.follow_list(edit self) {
   claim flags_the_passed(@plan, @list, @flagged)
   claim keeps_starts(old @plan, @plan, @list) and adds_only_listed(old @plan, @plan, @list)
 
+  @clear_old_flags()
   said = replace(edit @warnings, Set())
   unbooked = entries.apply(edit @plan, @list)
   for at, row in unbooked {
+    invariant flags_none_early(@plan, @list, @flagged)
     invariant every done in unbooked[..at] {
       if done.refusal is :passed {
         @flagged.has(done.runner.bib)
@@ -385,6 +388,17 @@ fn Caller.follow_list(edit self) {
 
   for warning in @warnings.difference(said) { @tell(warning) }
   @news.has_changed = true
+}
+
+// A runner who has been given a new time may miss that one too.
+fn Caller.clear_old_flags(edit self) {
+  claim flags_none_early(@plan, @list, @flagged)
+
+  for bib, row in @list {
+    if row.listed is some(listed) and listed + @plan.delay >= @plan.next {
+      @flagged.swap_remove(bib)
+    }
+  }
 }
 
 // Flags a listed start that passed without being called, unless its runner has had another.

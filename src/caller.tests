@@ -114,7 +114,7 @@ test "a new time that passes unscheduled is flagged too" {
   rows[4].listed = 601
   caller.change_list(list_of(rows))
   _ = caller.run_until(601m)
-  expect caller.outcomes() == "x@580:unscheduled a@600:given b@601:given x@601:unscheduled"
+  expect caller.outcomes() == "x@580:unscheduled a@600:given x@601:unscheduled b@601:given"
 }
 
 test "a hold is silent, and everyone then starts in their old order and spacing" {

@@ -50,6 +50,7 @@ fn Model.follow_rows(edit self) {
   @starts = @starts.filter(start => start.minute < @next + @rules.boxes or @rows.has(start.runner))
   for row in copy @rows {
     listed = row.listed else continue
+    if listed + @delay >= @next { @flagged.retain(bib => bib != row.bib) }
     if @is_waiting(row.bib) or @starts.any(start => start.runner == row) { continue }
 
     start = Start { runner: row, minute: listed + @delay }

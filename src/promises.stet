@@ -21,14 +21,19 @@ spec fn is_blocked(plan: Schedule, row: Runner, minute: Int) -> Bool {
     }
 }
 
-// A row whose runner has no start at all is flagged once its time has passed, and not before. So
-// the flag for a time that was missed can't stand in for a later one.
+// A row whose time has passed is flagged, unless its runner has had a start or has one to come.
 pub spec fn flags_the_passed(plan: Schedule, list: StartList, flagged: Set<Text>) -> Bool {
-  every bib, row in list {
-    if row.listed is some(listed) {
-      flagged.has(bib) == (listed + plan.delay < plan.next)
-        or any start in plan.starts { start.runner.bib == bib }
+  flags_none_early(plan, list, flagged) and every bib, row in list {
+    if row.listed is some(listed) and listed + plan.delay < plan.next {
+      flagged.has(bib) or any start in plan.starts { start.runner.bib == bib }
     }
+  }
+}
+
+// A row that's still to come has no flag, so one for an earlier time can't stand in for its own.
+pub spec fn flags_none_early(plan: Schedule, list: StartList, flagged: Set<Text>) -> Bool {
+  every bib, row in list {
+    if row.listed is some(listed) and listed + plan.delay >= plan.next { not flagged.has(bib) }
   }
 }
 
