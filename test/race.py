@@ -23,11 +23,11 @@ class Race(contextlib.ExitStack):
     def write_list(self, rows):
         (self.folder / "list.csv").write_text("\n".join(["bib,name,course,start", *rows, ""]))
 
-    def start(self, name, *arguments, **streams):
+    def start(self, name, *arguments, under=(), **streams):
         for stream in ("stdout", "stderr"):
             streams.setdefault(stream, self.enter_context(open(self.folder / f"{name}.{stream}", "w")))
         process = subprocess.Popen(
-            [os.environ["PROGRAM"], *arguments], cwd=self.folder, bufsize=0,
+            [*under, os.environ["PROGRAM"], *arguments], cwd=self.folder, bufsize=0,
             env={**os.environ, "TZ": self.zone}, stdin=subprocess.PIPE, **streams)
         self.callback(process.wait)
         self.callback(process.kill)
