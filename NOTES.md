@@ -5,7 +5,6 @@
 - **What does a hold do to the start times?** Taken as moving everyone who is still to start by the same whole number of minutes. The delay is never made up.
 - **What becomes of runners whose beep was missed?** They are flagged, and everyone else keeps their time. They aren't given a new start unasked, since an official may have sent them off by hand.
 - **May the start list put someone into a box during a hold?** Taken as yes: rule 5 is read as being about runners who already have a start. A row that's new or changed, or whose clash the delay has cleared, goes straight to its minute, even if that's in a box.
-- **Must the report outlast a power cut?** Taken as no. It goes to standard output, which isn't synced to disk as the state is, so a power cut can lose its last rows, and a restart won't repeat them.
 - **Is the interval the same on every course?** Taken as yes.
 
 ## Rules that must always hold
@@ -48,3 +47,4 @@ Restarts
 - A hold lasts through a restart. Otherwise the first minute that passed meanwhile is unconfirmed, and later ones are missed.
 - A restart knows only what was saved. If the disk was full or had hung, starts that were given since the last save are reported as unconfirmed or missed. If the clock has also gone back, their beeps can come again.
 - Each run prints the report's header. After a crash a start may be reported twice, and its first row stands.
+- A report that goes straight to a file outlasts a power cut. One that goes through a pipe, or to a file that the caller may not read, can lose its last rows.

@@ -52,7 +52,7 @@ fn Backlog.collect(edit self) -> Batch? { @batch.take() }
 // Writes what's posted until the outbox is closed, and returns whether all of it was written.
 pub fn record(state_folder: Path) -> Bool {
   claim never uses Unsaved.post except [write_reports]
-  claim never uses files except [save_states]
+  claim never uses files except [save_states, io.sync]
 
   with Unsaved = Backlog(), Unsaid = Backlog() {
     (is_report_whole, is_saved, _) =
@@ -122,12 +122,18 @@ fn save(folder: Path, state: saved.State) -> Bool {
 // The start goes on without its report, whose rows are then shown to the official instead.
 fn write_report(rows: Str) -> Bool {
   if rows.is_empty() { return true }
-  io.write_stdout(rows) catch e {
+  write_durably(rows) catch e {
     for row in rows.lines() { warn("not in the report ({e.reason}): {row}") }
     return false
   }
 
   true
+}
+
+// A pipe or a terminal has nothing to sync, and another user's file can't be opened for it.
+fn write_durably(rows: Str) {
+  io.write_stdout(rows)
+  io.sync("/dev/stdout") catch io.Error { reason: :not_file | :denied, .. } {}
 }
 
 fn warn(take notice: Text) { Unsaid.post(Batch { notices: [notice] }) }
