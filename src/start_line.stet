@@ -85,10 +85,11 @@ fn StartLine.call(edit self, stops: sockets.SignalQueue) {
   @post_news()
 }
 
-// An answer may have come during a stall, and a wait that its timer ended hasn't read it. The
-// connections are read only once the earlier events have been taken.
+// An answer may have come during a stall, and still be unread. The connections are read only once
+// the earlier events have been taken, and a pause has let the runtime see what has arrived.
 fn StartLine.hear_last_answers(edit self) {
   @devices.take_events(edit @caller)
+  _ = tasks.sleep(10ms)
   tasks.limit_waits(0s, () => @devices.wait())
   @devices.take_events(edit @caller)
 }
