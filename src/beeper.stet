@@ -24,8 +24,12 @@ table sound(tone: Tone) -> Str {
 
 // Plays the caller's beeps, and reconnects whenever it has to.
 pub fn run(caller: settings.Peer) {
-  // The bell rings only if the clock has just shown that the order is still in time.
-  claim before ring(order, _) { last read_clock returned now and now <= order.until }
+  // The bell rings only if the clock has just shown that the order is still in time, and its
+  // terminal gets no more than the time that's left.
+  claim before ring(order, time_left) {
+    last read_clock returned now and 0 <= time_left.micros() <= (order.until - now) * 1000
+  }
+
   claim never uses Stdout except [ring]
 
   // The caller is told the truth: a time that this clock has reached, and a beep that has just
