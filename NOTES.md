@@ -4,7 +4,11 @@
 - **What is a vacant minute?** Taken as any minute that is at least the interval from every other start on the runner's course. Different courses may share a minute, with no limit on how many.
 - **What does a hold do to the start times?** Taken as moving everyone who is still to start by the same whole number of minutes. The delay is never made up.
 - **What becomes of runners whose beep was missed?** They are flagged, and everyone else keeps their time. They aren't given a new start unasked, since an official may have sent them off by hand.
-- **May the start list put someone into a box during a hold?** Taken as yes: rule 5 is read as being about runners who already have a start. A row that's new or changed, or whose clash the delay has cleared, goes straight to its minute, even if that's in a box.
+- **May the start list put someone into a box during a hold?** Taken as yes. A row that's new or changed, or whose clash the delay has cleared, goes straight to its minute, even if that's in a box. The alternative is to keep it back until `resume`.
+- **Should the start go on while its state can't be saved?** Taken as yes, though a restart knows only what was saved. It flags starts that were given since, and their first rows stand. If `resume` wasn't saved, it's held again, and gives those runners a second start. If the clock has also gone back, their beeps can come again. The alternative is to hold the start until a save succeeds.
+- **When does a `hold` that's typed during a stall begin?** Taken as when the stall ends. Starts within it are missed, and one that's due just as it ends is still given. The alternative is to hold from the stall's beginning, which would call back anyone who was sent off by hand.
+- **Was a runner called, if their call fell due while the caller was down?** Taken as yes, since an official may have done it. So they keep that start even if their row changed meanwhile. The alternative is to follow the list.
+- **Should a row that's changed to a past time be pointed out?** Taken as no, if its runner has had a start or is already flagged, since it may just record when they left. So a new time that's saved a moment too late does nothing.
 - **Is the interval the same on every course?** Taken as yes.
 
 ## Rules that must always hold
@@ -12,7 +16,7 @@
 2. Runners on the same course are always scheduled at least the required interval apart.
 3. Fitting in a latecomer never moves someone who has already been called into a box. Nor does a change to the start list.
 4. Every start that falls due is reported, and as given only if a beeper played it.
-5. Nobody is started or called forward during a hold, and nobody loses their place by it.
+5. During a hold nobody is started, and nobody who has a start is called forward or loses their place.
 6. Nobody is waiting for two starts at once.
 7. A display that connects is shown the present, and none of what it missed.
 
@@ -45,6 +49,5 @@ Restarts
 - A state folder belongs to one race, and is refused with another date, interval or number of boxes. So a restart after midnight needs `--date`.
 - A restart needs a good list. If that changes or drops a waiting runner's row, it first waits for the file to read the same twice.
 - A hold lasts through a restart. Otherwise the first minute that passed meanwhile is unconfirmed, and later ones are missed.
-- A restart knows only what was saved. If the disk was full or had hung, starts that were given since the last save are reported as unconfirmed or missed. If the clock has also gone back, their beeps can come again.
 - Each run prints the report's header. After a crash a start may be reported twice, and its first row stands.
 - A report that goes straight to a file outlasts a power cut. One that goes through a pipe, or to a file that the caller may not read, can lose its last rows.

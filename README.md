@@ -44,7 +44,7 @@ The exit code is 2 if a command can't run, and 3 if the report or the last save 
 
 These hold of the caller's decisions, whatever times, lists, commands and answers it's given. That the event loop hands those over, and does so every second, is only tested.
 
-**The schedule.** Reading the list's file is only tested.
+**The schedule.** Reading the list's file, which decides what counts as the same course, is only tested.
 
 - Runners on the same course are scheduled at least the interval apart, and nobody waits for two starts. For a saved schedule, both rules are checked at run time, when it's read.
 - Every row with a time has a start, unless that minute has passed or isn't vacant, or the runner is in a box for another start. Apart from latecomers, a new start is at its listed time plus the delay.
@@ -55,9 +55,9 @@ These hold of the caller's decisions, whatever times, lists, commands and answer
 **The beeps.** That the short ones come, and that an order reaches the beeper, are only tested.
 
 - Outside a hold, a start that the caller reaches within 250 ms gets its long beep, and a minute in which nobody starts gets none.
-- No beep is chosen early, more than 250 ms late, or twice. After a restart one can come twice only if the clock has gone back behind it and its minute wasn't saved as started.
-- A beeper is sent only the beep that was just chosen, with a deadline on its own clock that falls within those 250 ms. This assumes that the two machines' clocks run at the same rate, and that the caller's isn't set forward after the beep was chosen.
-- The beeper rings only if its latest clock reading was within the deadline.
+- No beep is chosen early, more than 250 ms late, or twice. After a restart one can come twice only if the clock has gone back behind it and its minute wasn't saved as started. That's about each minute's beep: a runner can be started again in a later minute if `resume` wasn't saved.
+- A beeper is sent only the beep that was just chosen, with a deadline on its own clock that falls within those 250 ms. This assumes that the two machines' clocks run at the same rate, and that the caller's isn't set forward after the beep was chosen. That the deadline leaves time to play it, even just after a stall, is only tested.
+- The beeper rings only if its latest clock reading was within the deadline. That it gives up on a paused terminal is only tested.
 
 Nothing can cover a delay after that last reading, such as a freeze in that very instant, or a bell that travels on over SSH. So run a beeper on the machine that makes the sound.
 
@@ -66,7 +66,7 @@ Nothing can cover a delay after that last reading, such as a freeze in that very
 - Every start that falls due is passed on for the report, at the latest when the caller sees that 3 s have passed. So is each one that a saved state left unanswered, or that fell due while the caller wasn't running.
 - A runner whose listed time passes, and who has no start at all, is flagged, even if they were flagged for an earlier time.
 - A start counts as given only if a beeper that was connected at the time says that it played that minute's long beep, and one such answer in time is enough. The beeper says so only after it has written the bell to its terminal.
-- Rows that pile up behind a slow output are all kept, and a state is saved only after the attempt to write the rows that came with it. Writing them is only tested.
+- Rows that pile up behind a slow output are all kept, and a state is saved only after the attempt to write the rows that came with it. The task that writes them never waits for a save or for the official's terminal. Writing and syncing them is only tested.
 
 **The boards.** A board is sent only the present frame of its own box, which names exactly the runners in that box. That a frame is sent when it changes, its times, and how it's drawn are only tested.
 
@@ -76,4 +76,4 @@ Besides what's named above: the JSON on the wire and on disk, converting between
 
 - Generated races compare the caller with a plain model after every step, for 1 to 4 boxes and intervals of 1 to 4 minutes. They have list changes, holds, stalls, clocks that go back, crashes, failing disks, and beepers that skip, answer late or say nothing. At the end the report is checked against the bells that rang.
 - The whole program runs on simulated machines, with failing disks, power cuts, freezes and a broken network.
-- Real processes are frozen across a start, and one race has 10,000 runners.
+- Real processes are frozen across a start, and one race has 10,000 runners. The scripts need Python 3 and strace.
