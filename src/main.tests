@@ -430,17 +430,19 @@ test "a restart flags the starts that it missed, and repeats none" with scenario
   })
 }
 
-test "whatever fails, what the official was told outlasts a restart" with scenarios {
+fn fit_and_hold(caller: HostProcess) {
+  caller.type_text("late 1\n")
+  wait(100ms)
+  caller.type_text("hold\n")
+  wait(500ms)
+}
+
+fn check_replies_outlast_a_restart(with_faults: fn(HostProcess)) {
   with_list(() => {
     move_clock(2m + 5s)
     first = start_caller()
     wait(1s)
-    simulate(() => {
-      first.type_text("late 1\n")
-      wait(100ms)
-      first.type_text("hold\n")
-      wait(500ms)
-    })
+    with_faults(first)
 
     first.signal(:kill)
     wait(1s)
@@ -456,6 +458,16 @@ test "whatever fails, what the official was told outlasts a restart" with scenar
 
     if promised.contains("the start is held") { expect status.contains("HELD") }
   })
+}
+
+test "whatever fails, what the official was told outlasts a restart" with scenarios {
+  check_replies_outlast_a_restart(caller => simulate(() => fit_and_hold(caller)))
+}
+
+test "a reply isn't shown without the warning that it wasn't saved" with scenarios {
+  faults = "error(Disk.open_to_change, 1, failed(other)), error(Stderr.write, 1, failed(other)), "
+    + "crash(Stdin.read, 2)"
+  check_replies_outlast_a_restart(caller => simulate(replay: faults, () => fit_and_hold(caller)))
 }
 
 test "a disk that's full or has hung delays no beep" with scenarios {
