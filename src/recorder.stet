@@ -105,7 +105,7 @@ fn say_notices() {
   official = Official()
   while posted.wait_until(forever, () => Unsaid.is_ready()) {
     batch = Unsaid.collect() else break
-    for notice in batch.notices { official.say(notice) }
+    official.say(batch.notices)
   }
 }
 
@@ -145,8 +145,10 @@ fn Official.new() -> Official {
   Official { stream: if Exec.standard_stream(:error) is :ok(stream) { stream } else { none } }
 }
 
-fn Official.say(self, notice: Str) {
-  line = printf.replace_control_chars(notice)
-  stream = @stream else return io.print_error(line)
-  _ = Net.write(stream, line + "\n")  // If this fails, there's nowhere left to say so.
+// This is one write, so that a reply can't get through without the warning before it.
+fn Official.say(self, notices: [Text]) {
+  if notices.is_empty() { return }
+  lines = notices.map(notice => printf.replace_control_chars(notice)).join("\n")
+  stream = @stream else return io.print_error(lines)
+  _ = Net.write(stream, lines + "\n")  // If this fails, there's nowhere left to say so.
 }
