@@ -1,24 +1,19 @@
 # Notes
 
 ## Open questions
-- **What is a vacant minute?** Taken as any minute that is at least the interval from every other start on the runner's course. Different courses may share a minute, with no limit on how many.
-- **What does a hold do to the start times?** Taken as moving everyone who is still to start by the same whole number of minutes. The delay is never made up.
-- **What becomes of runners whose beep was missed?** They are flagged, and everyone else keeps their time. They aren't given a new start unasked, since an official may have sent them off by hand.
-- **May the start list put someone into a box during a hold?** Taken as yes. A row that's new or changed, or whose clash the delay has cleared, goes straight to its minute, even if that's in a box. The alternative is to keep it back until `resume`.
-- **Should the start go on while its state can't be saved?** Taken as yes, though a restart knows only what was saved. It flags starts that were given since, and their first rows stand. If `resume` wasn't saved, it's held again, and gives those runners a second start. If the clock has also gone back, their beeps can come again. The alternative is to hold the start until a save succeeds.
-- **When does a `hold` that's typed during a stall begin?** Taken as when the stall ends. Starts within it are missed, and one that's due just as it ends is still given. The alternative is to hold from the stall's beginning, which would call back anyone who was sent off by hand.
-- **Was a runner called, if their call fell due while the caller was down?** Taken as yes, since an official may have done it. So they keep that start even if their row changed meanwhile. The alternative is to follow the list.
-- **Should a row that's changed to a past time be pointed out?** Taken as no, if its runner has had a start or is already flagged, since it may just record when they left. So a new time that's saved a moment too late does nothing.
-- **Is the interval the same on every course?** Taken as yes.
+- **Does `absent` set aside a row that had already changed?** Taken as yes. If a runner is in a box for 10:00 and their row now says 10:30, then after `absent` that row waits for another change, or for `late`. The alternative is to book 10:30 at once.
+- **When did a runner start whom an older state folder has flagged?** It kept only their bib. The first restart takes the rest from their row, with the delay so far. Until then, or if the row no longer fits the flag, they're unsure with a blank name, course and time, and come first in `starts`. The alternative is to leave out someone who may be in the forest.
 
 ## Rules that must always hold
 1. A missed beep is never played late.
 2. Runners on the same course are always scheduled at least the required interval apart.
 3. Fitting in a latecomer never moves someone who has already been called into a box. Nor does a change to the start list.
 4. Every start that falls due is reported, and as given only if a beeper played it.
-5. During a hold nobody is started, and nobody who has a start is called forward or loses their place.
+5. During a hold nobody is started, and nobody who has a start is called forward or loses their place, unless the official strikes it out.
 6. Nobody is waiting for two starts at once.
 7. A display that connects is shown the present, and none of what it missed.
+8. Anyone who may be in the forest is in `starts` exactly once, and never as absent: a passed start counts until the official strikes out that very start, through any change of list and any restart.
+9. None of `absent`, `left`, `late` and `where` moves anyone else.
 
 ## Other rules
 The start list
@@ -27,16 +22,32 @@ The start list
 - Times are whole minutes in local time on `--date`, and 24:05 is five past the next midnight. A time that the clocks show twice means the first. A runner with no time waits for `late`.
 - Listed times never include holds. The delay is added to every row, even a new one.
 - A change counts once the file has read the same twice, a second apart, and not from 2 s before a minute to 1 s after it. A list with any mistake is refused whole, and the last good one stays in force.
+- A minute is vacant if it's at least the interval from every other start on the course. There's one interval for all courses, and any number of them may share a minute.
 - A row that's too close to another start on its course isn't scheduled. The start that's already booked wins, or else the earlier row. The official is told, and can mend the list or use `late`.
-- A listed start that passes unscheduled is reported once as missed, unless its runner has had another start. So is a new time that they're then given, if it was still to come.
-- A new or changed row may go straight into a box, if its minute is vacant.
+- A listed start that passes unscheduled is reported once as missed, unless its runner has had another start that isn't struck out. So is a new time that they're then given, if it was still to come.
+- A row that's changed to a past time gets no further notice if its runner has had a start or a flag, even one that was then struck out.
+- A new or changed row may go straight into a box if its minute is vacant, even during a hold. So may one whose clash has cleared.
 - A runner is known by their bib. A new name reaches a start that has been called only if the row's course and time are unchanged.
 - A runner who has been called keeps that start even if their row changes or goes. A new time then becomes a second start, once the first has passed.
 
 The official
 - `late` is refused while the runner still has a start to come, and the reply says where they should be. The caller can't know who really left, so it takes the official's word after that.
+- `late BIB HH:MM` gives exactly that minute, with no delay added, even in a box. It's written as in the list, so 24:05 is after midnight. It's refused during a hold, or if the minute isn't vacant or is less than 10 s away.
+- A runner whose beep was missed gets no new start unasked.
+- A hold delays everyone who is still to start by the same whole minutes, which are never made up. One that's typed during a stall begins at its end.
 - A hold costs no time while the boxes are empty and nobody is due to be called. After `resume`, the next start is at least 10 s away.
 - A reply comes after its change is saved, or after a warning that it wasn't. The report is written first, then the state, and then the replies. One that hangs delays those after it, but not the commands, the beeps or the boards.
+- The start goes on while saves fail, and a restart knows only what was saved. If `resume` wasn't, the start is held again, and those who have left since are waiting again.
+
+Standings
+- A runner's standing comes from their latest start that isn't struck out, and a listed time that was flagged counts as one. They're `waiting` if it's to come, `started` if its beep was given or the official confirmed it, and otherwise `unsure`. If all are struck out they're `absent`, and the last to be struck out is shown.
+- `absent` strikes out the start that's shown. If it's to come, the runner leaves the boards and gets no beep, the minute is vacant, and a row that clashed with it is booked. A passed start still keeps others at their distance.
+- A start that's struck out keeps its time through a hold, and a beeper's answer doesn't bring it back.
+- After `absent`, the runner's row isn't booked or flagged until its course or time changes, even if it goes and comes back. `late` still takes them.
+- A row that's changed back to how it read for a start that has passed isn't booked again, even if that start was then struck out.
+- `left` confirms that an unsure or absent runner set off at the time shown, which must have passed. It books nothing, so it keeps nobody at a distance.
+- `absent` and `left` reply as `where` then would, and add an `ABSENT` or `LEFT` row to the report. All three work during a hold, and after the row has gone. A command that can't apply says why, and changes nothing.
+- `starts` shows what was last saved, in its own machine's time zone. A start whose time has since passed is unsure, unless the start is held. So are the passed starts in an older state folder.
 
 Signals and devices
 - A minute in which nobody starts is silent. Only the long beep is reported, and a missed short one is just dropped.
@@ -49,5 +60,6 @@ Restarts
 - A state folder belongs to one race, and is refused with another date, interval or number of boxes. So a restart after midnight needs `--date`.
 - A restart needs a good list. If that changes or drops a waiting runner's row, it first waits for the file to read the same twice.
 - A hold lasts through a restart. Otherwise the first minute that passed meanwhile is unconfirmed, and later ones are missed.
+- A call that fell due while the caller was down stands, even if the row changed meanwhile.
 - Each run prints the report's header. After a crash a start may be reported twice, and its first row stands.
 - A report that goes straight to a file outlasts a power cut. One that goes through a pipe, or to a file that the caller may not read, can lose its last rows.

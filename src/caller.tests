@@ -89,7 +89,6 @@ test "a restart repeats no start, even on a clock that has gone back" {
   expect caller.outcomes() == "b@601:given"
 }
 
-// This and the next test show the cases that NOTES.md asks the owner about.
 test "a restart that knows of a hold, but not of its end, starts those runners again" {
   var first = usual_caller()
   _ = first.run_until(599m)
