@@ -1,6 +1,7 @@
 // The caller's decisions. It's told the time and what has happened, and uses no ports.
 import ./countdown { Beep, Countdown, is_on_the_minute }
 import ./entries { Unbooked }
+import ./ledger { Ledger, Standing }
 import ./promises {
   adds_only_listed, books_the_list, first_minute, flags_none_early, flags_the_passed, keeps_boxes,
   keeps_starts,
@@ -24,6 +25,7 @@ pub type Caller {
   pub readonly plan: Schedule,
   pub readonly is_held: Bool = false,
   pub readonly awaited: Awaited? = none,
+  ledger: Ledger = Ledger(),
   list: StartList,
   beeps: Countdown,
   last_tick: Duration,
@@ -157,8 +159,19 @@ pub fn Caller.restore(
     }
   }
 
+  ledger = state.ledger else Ledger()
   saved.State { plan, is_held, flagged, unanswered, .. } = take state
-  var caller = Caller { day, plan, is_held, flagged, list, beeps: Countdown(now), last_tick: now }
+  var caller = Caller {
+    day,
+    plan,
+    is_held,
+    ledger,
+    flagged,
+    list,
+    beeps: Countdown(now),
+    last_tick: now,
+  }
+
   caller.report(unanswered, :interrupted)
   if not is_held { caller.report_downtime() }
 
@@ -189,10 +202,18 @@ pub fn Caller.state(self) -> saved.State {
   claim result.plan == @plan
     and result.is_held == @is_held
     and result.flagged == @flagged
+    and result.ledger == @ledger
     and result.unanswered == awaited_starts(@awaited)
 
   unanswered = @awaited?.starts else []
-  saved.State { date: @day.date, plan: @plan, is_held: @is_held, flagged: @flagged, unanswered }
+  saved.State {
+    date: @day.date,
+    plan: @plan,
+    is_held: @is_held,
+    flagged: @flagged,
+    unanswered,
+    ledger: @ledger,
+  }
 }
 
 // Returns what has happened since the last call.
@@ -335,7 +356,7 @@ fn Caller.report(edit self, starts: [Start], outcome: Outcome) {
 
   @news.signals.append(signals.all_with(starts, outcome))
   @news.has_changed = true
-  if outcome is :given { return }
+  if outcome is :given { return @ledger.confirm(starts) }
   for start in starts {
     time = @day.show_minute(start.minute)
     @tell("{outcome.status} start of bib {start.runner.bib} at {time}: {outcome.reason}")
@@ -364,6 +385,7 @@ fn Caller.follow_list(edit self) {
   claim keeps_starts(old @plan, @plan, @list) and adds_only_listed(old @plan, @plan, @list)
 
   @clear_old_flags()
+  @ledger.correct_names(@list)
   said = replace(edit @warnings, Set())
   unbooked = entries.apply(edit @plan, @list)
   for at, row in unbooked {
@@ -406,7 +428,9 @@ fn Caller.flag_unscheduled(edit self, row: Unbooked) {
   bib = row.runner.bib
   if @flagged.has(bib) or @plan.starts.any(start => start.runner.bib == bib) { return }
   @flagged.add(bib)
-  @report([Start { runner: row.runner, minute: row.minute }], :unscheduled)
+  start = Start { runner: row.runner, minute: row.minute }
+  @ledger.add(start)
+  @report([start], :unscheduled)
 }
 
 pub fn Caller.hold(edit self) {
@@ -458,7 +482,7 @@ pub fn Caller.fit_latecomer(edit self, bib: Str) {
     @plan.starts == old @plan.starts
   }
 
-  runner = @list.get(bib) else return @tell("bib {bib} isn't in the start list")
+  runner = @list.get(bib) else return @tell(describe_unlisted(bib))
   minute = @plan.fit(runner) catch schedule.NotLate(booked) {
     return @tell("bib {bib} isn't late: {@describe_place(booked.minute)}")
   }
@@ -474,6 +498,29 @@ fn Caller.describe_place(self, minute: Minute) -> Text {
     "called at {@day.show_minute(minute - @plan.rules.boxes)}, to start at {time}"
   }
 }
+
+pub fn Caller.standing(self, bib: Str) -> Standing? {
+  @ledger.standing(bib, @plan.starts, @plan.next)
+}
+
+pub fn Caller.tell_standing(edit self, bib: Str) { @tell(@describe_standing(bib)) }
+
+fn Caller.describe_standing(self, bib: Str) -> Text {
+  Standing { start, status } = @standing(bib) else {
+    return if @list.has(bib) { "bib {bib} has no start" } else { describe_unlisted(bib) }
+  }
+
+  summary = "bib {bib}: {status.name}, {@day.show_minute(start.minute)}"
+  if status is not :waiting {
+    summary
+  } else if start.minute < @plan.first_uncalled() {
+    "{summary}, in box {start.minute - @plan.next + 1}"
+  } else {
+    "{summary}, called at {@day.show_minute(start.minute - @plan.rules.boxes)}"
+  }
+}
+
+fn describe_unlisted(bib: Str) -> Text { "bib {bib} isn't in the start list" }
 
 pub fn Caller.tell_status(edit self, boards: Int, beepers: Int) {
   state = if @is_held { "HELD" } else { "running" }

@@ -180,6 +180,38 @@ test "the official is told where to send a runner" {
   ]
 }
 
+test "the official is told each runner's standing" {
+  rows = usual_rows() + [runner("x", "RED", 580), runner("y", "RED")]
+  var caller = Caller(usual_day(), usual_rules, list_of(rows), 590m)
+  _ = caller.run_until(600m)
+  _ = caller.tick(601m, each([], [1]))
+  _ = caller.take_news()
+  for bib in ["a", "b", "c", "d", "x", "y", "z"] { caller.tell_standing(bib) }
+  expect caller.take_news() == News {
+    notices: [
+      "bib a: started, 10:00",
+      "bib b: unsure, 10:01",
+      "bib c: waiting, 10:02, in box 1",
+      "bib d: waiting, 10:06, called at 10:03",
+      "bib x: unsure, 09:40",
+      "bib y has no start",
+      "bib z isn't in the start list",
+    ],
+  }
+}
+
+test "a flagged time takes a corrected name, and outlasts a new time and its row" {
+  row = runner("x", "RED", 580)
+  renamed = Runner { ..row, name: "Xia" }
+  var caller = Caller(usual_day(), usual_rules, list_of([row]), 590m)
+  caller.change_list(list_of([renamed]))
+  caller.change_list(list_of([runner("x", "BLUE", 620)]))
+  expect caller.standing("x")?.status == :waiting
+  caller.change_list(list_of([]))
+  expect caller.standing("x")
+    == Standing { start: Start { runner: renamed, minute: 580 }, status: :unsure }
+}
+
 type Who = a | b | c | d | e
 type Soon = Int where 598 <= it <= 615
 

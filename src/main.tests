@@ -50,6 +50,7 @@ test "the official's commands are answered" with scenarios {
     wait_until(2m + 20s + 100ms)
     expect ask(caller, "status")
       == "09:02:20 running, 0 min behind, 3 to start, 0 boards, 0 beepers"
+    expect ask(caller, "where 1") == "bib 1: unsure, 09:02"
     expect ask(caller, "late 1") == "bib 1 is fitted in: called at 09:03, to start at 09:06"
     expect ask(caller, "hold") == "the start is held"
     expect ask(caller, "go").starts_with("the commands are")

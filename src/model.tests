@@ -1,11 +1,13 @@
 // A slow, plain start line, written from NOTES.md. It moves a minute at a time, and shares no code
 // with the caller.
 import ./countdown { Beep }
+import ./ledger { Standing }
 import ./schedule { Minute, Rules, Runner, Start }
 import ./signals { Answer, Outcome, Signal }
 
 // `latest` is the latest time that the clock has shown. `beeped` has the starts whose beep the
-// `asked` beepers haven't answered, and `signals` are those not yet compared.
+// `asked` beepers haven't answered, and `signals` are those not yet compared. `passed` has each
+// start that has passed or been flagged, and what became of it.
 pub data Model {
   rules: Rules,
   rows: List<Runner>,
@@ -19,6 +21,7 @@ pub data Model {
   beeped: List<Start> = [],
   asked: List<Int> = [],
   signals: List<Signal> = [],
+  passed: List<Standing> = [],
 }
 
 pub fn Model.new(rules: Rules, rows: [Runner], now: Duration) -> Model {
@@ -43,6 +46,34 @@ fn Model.is_vacant(self, course: Str, minute: Int) -> Bool {
 
 fn Model.report(edit self, starts: [Start], outcome: Outcome) {
   for start in starts { @signals.push(Signal { start, outcome }) }
+  for edit one in @passed {
+    if outcome is :given and starts.any(start => is_same(start, one.start)) {
+      one.status = :started
+    }
+  }
+}
+
+fn is_same(a: Start, b: Start) -> Bool { a.runner.bib == b.runner.bib and a.minute == b.minute }
+
+// A time that's flagged twice is still one start.
+fn Model.pass(edit self, starts: [Start]) {
+  for start in starts {
+    if edit @passed.first_where(one => is_same(one.start, start)) is some(known) {
+      known.start = start
+    } else {
+      @passed.push(Standing { start, status: :unsure })
+    }
+  }
+}
+
+pub fn Model.standing(self, bib: Str) -> Standing? {
+  for start in @starts {
+    if start.runner.bib == bib and start.minute >= @next {
+      return Standing { start, status: :waiting }
+    }
+  }
+
+  @passed.filter(one => one.start.runner.bib == bib).max_by(one => one.start.minute)
 }
 
 // Names never change in these races, so a row is unchanged if it equals the start's runner.
@@ -58,6 +89,7 @@ fn Model.follow_rows(edit self) {
       if @is_vacant(row.course, start.minute) { @starts.push(start) }
     } else if not @flagged.has(row.bib) and @starts.all(other => other.runner.bib != row.bib) {
       @flagged.push(row.bib)
+      @pass([start])
       @report([start], :unscheduled)
     }
   }
@@ -107,6 +139,7 @@ pub fn Model.tick(edit self, now: Duration, beepers: [Int]) -> Beep? {
   first = @next
   if @is_held { @stand_still() }
   while @next * 1m <= now {
+    @pass(@starts_at(@next))
     if beep?.minute == @next {
       (@beeped, @asked) = (@starts_at(@next), copy beepers)
       if beepers.is_empty() { @settle(:no_beeper) }
@@ -158,6 +191,7 @@ pub fn Model.restart(edit self, rows: [Runner], now: Duration) {
   first = @next
   if @is_held { @stand_still() }
   while @next * 1m <= now {
+    @pass(@starts_at(@next))
     @report(@starts_at(@next), if @next == first { :interrupted } else { :not_running })
     @next += 1
   }

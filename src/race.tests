@@ -197,6 +197,10 @@ fn Race.take_step(edit self, step: Step) {
 fn Race.compare(self) {
   expect @caller.plan.starts == @model.starts
   expect (@caller.plan.next, @caller.plan.delay) == (@model.next, @model.delay)
+  for who in Who.all {
+    expect @caller.standing(who.name) == @model.standing(who.name)
+  }
+
   for box in 1..=@model.rules.boxes {
     frame = @caller.frame(box)
     expect frame.is_held == @model.is_held

@@ -3,6 +3,7 @@ import error
 import io
 import json { Json }
 import time
+import ./ledger { Ledger }
 import ./schedule { Rules, Schedule, Start }
 
 // `unanswered` has the starts whose beep had been sent, and not yet confirmed.
@@ -12,6 +13,7 @@ pub data State {
   is_held: Bool,
   flagged: Set<Text>,
   unanswered: List<Start>,
+  ledger: Ledger?,  // none in an older state folder
 }
 
 pub State is Json { is_saved = true }

@@ -16,6 +16,13 @@ pub data Runner { bib: Text, name: Text, course: Text, listed: Minute? }
 
 pub data Start { runner: Runner, minute: Minute }
 
+// Takes the runner's name from `runners`, if nothing else in their row has changed. Otherwise the
+// bib may have gone to someone else.
+pub fn Start.correct_name(edit self, runners: Map<Text, Runner>) {
+  row = runners.get(@runner.bib) else return
+  if row == Runner { ..@runner, name: row.name } { @runner.name = row.name }
+}
+
 // `starts` keeps the past ones too, since later runners have to keep their distance from them.
 pub type Schedule {
   pub readonly rules: Rules,
@@ -187,8 +194,6 @@ pub fn Schedule.withdraw(edit self, bibs: Set<Text>) {
   @starts.retain(start => start.minute < first_uncalled or not bibs.has(start.runner.bib))
 }
 
-// Takes each runner's name from `runners`, if nothing else in their row has changed. Otherwise the
-// bib may have gone to someone else.
 pub fn Schedule.correct_names(edit self, runners: Map<Text, Runner>) {
   claim @next == old @next and @starts.size == old @starts.size
   claim every i, was in old @starts {
@@ -199,10 +204,7 @@ pub fn Schedule.correct_names(edit self, runners: Map<Text, Runner>) {
     @starts[i] == was or runners.get(was.runner.bib) == @starts[i].runner
   }
 
-  for edit start in @starts {
-    row = runners.get(start.runner.bib) else continue
-    if row == Runner { ..start.runner, name: row.name } { start.runner.name = row.name }
-  }
+  for edit start in @starts { start.correct_name(runners) }
 }
 
 // Starts nobody before `minute`, and calls nobody forward. While the boxes would be empty anyway,

@@ -1,0 +1,54 @@
+// Who really started: what's known about each start, beyond its place in the schedule.
+import json { Json }
+import ./schedule { Minute, Start }
+import ./start_list { StartList }
+
+pub type Status = waiting | started | unsure
+
+pub data Standing { start: Start, status: Status }
+
+// A start that has passed is known by its bib and its minute, which no longer change.
+pub data StartId { bib: Text, minute: Minute }
+
+pub fn id_of(start: Start) -> StartId { StartId { bib: start.runner.bib, minute: start.minute } }
+
+pub type Ledger {
+  pub readonly unbooked: List<Start> = [],  // passed starts that need no place in the schedule
+  pub readonly confirmed: Set<StartId> = Set(),
+}
+
+pub Ledger is Json
+
+pub fn Ledger.new() -> Ledger { Ledger {} }
+
+// Counts a start that has passed, whether or not the schedule has it.
+pub fn Ledger.add(edit self, take start: Start) { @unbooked.push(start) }
+
+pub fn Ledger.confirm(edit self, starts: [Start]) {
+  for start in starts { @confirmed.add(id_of(start)) }
+}
+
+pub fn Ledger.correct_names(edit self, list: StartList) {
+  for edit start in @unbooked { start.correct_name(list) }
+}
+
+// `booked` has the schedule's starts, and `next` is the first minute that's still to come.
+pub fn Ledger.standing(self, bib: Str, booked: [Start], next: Int) -> Standing? {
+  start = try @latest(bib, booked)
+  if start.minute >= next { return Standing { start, status: :waiting } }
+  Standing { start, status: if @confirmed.has(id_of(start)) { :started } else { :unsure } }
+}
+
+fn Ledger.latest(self, bib: Str, booked: [Start]) -> Start? {
+  var latest: Start? = none
+  for start in @counted(bib, booked) + @counted(bib, @unbooked) {
+    if latest is some(other) and other.minute > start.minute { continue }
+    latest = start
+  }
+
+  latest
+}
+
+fn Ledger.counted(self, bib: Str, starts: [Start]) -> List<Start> {
+  starts.filter(start => start.runner.bib == bib)
+}
