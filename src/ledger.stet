@@ -39,6 +39,14 @@ pub fn Ledger.standing(self, bib: Str, booked: [Start], next: Int) -> Standing? 
   Standing { start, status: if @confirmed.has(id_of(start)) { :started } else { :unsure } }
 }
 
+// Returns the standing of everyone who has one.
+pub fn Ledger.standings(self, booked: [Start], next: Int) -> List<Standing> {
+  var bibs = Set<Text>()
+  for start in booked { bibs.add(start.runner.bib) }
+  for start in @unbooked { bibs.add(start.runner.bib) }
+  bibs.keys().filter_map(bib => @standing(bib, booked, next))
+}
+
 fn Ledger.latest(self, bib: Str, booked: [Start]) -> Start? {
   var latest: Start? = none
   for start in @counted(bib, booked) + @counted(bib, @unbooked) {

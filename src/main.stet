@@ -14,6 +14,7 @@ import ./caller { Caller }
 import ./devices { Devices }
 import ./entries
 import ./race_day { RaceDay }
+import ./results
 import ./saved
 import ./schedule { Minutes, Rules, Schedule }
 import ./start_line
@@ -24,6 +25,7 @@ type Command =
   | call(list: cli.File, Call)   // call the start, and report its signals
   | board(box: Minutes, Device)  // show a box's clock and names, where box 1 is at the line
   | beeper(Device)               // play the beeps on this terminal's bell
+  | starts(Starts)               // list who has started, as last saved
 
 data Call {
   listen: net.Address,    // where the boards and beepers connect
@@ -37,9 +39,14 @@ data Device {
   caller: settings.Peer,  // where the caller listens
 }
 
+data Starts {
+  state: cli.File,  // the race's folder
+}
+
 Command is cli.Cli
 Call is cli.Cli { state as "--state FOLDER" }
 Device is cli.Cli
+Starts is cli.Cli { state as "--state FOLDER" }
 
 data ListFile { contents: Text, list: StartList }
 
@@ -86,11 +93,21 @@ fn call(list_path: Path, options: Call) -> u8 {
   if start_line.run(caller, devices, list_path, file.contents, folder) { 0 } else { 3 }
 }
 
+// This needs no lock, since a save replaces the whole file at once.
+fn print_starts(folder: Path) {
+  claim never uses files except [files.read]
+
+  state = saved.read_state(folder) else fail error.other("nothing is saved in {folder.display()}")
+  day = RaceDay(state.date, zone.local(system.time_zone()))
+  io.write_stdout(results.to_csv(results.standings(state, day.time_at(Clock.now())), day))
+}
+
 fn run(command: Command) -> u8 {
   match command {
     :call(list, options) => return call(list.path(), options)
     :board(box, device) => board.run(device.caller, box)
     :beeper(device) => beeper.run(device.caller)
+    :starts(options) => print_starts(options.state.path())
   }
 
   0

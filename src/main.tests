@@ -538,3 +538,37 @@ test "a state that's in use, another race's or damaged is refused" with scenario
     expect refusal("").contains("is damaged")
   })
 }
+
+// Returns the rows that `starts` prints.
+fn saved_starts() -> List<Text> {
+  printed = run_command("starts --state state")
+  expect printed.exit_code == 0 and printed.stdout.starts_with("bib,name,course,start,status\n")
+  printed.stdout.lines()[1..].map(row => copy row)
+}
+
+test "the starts are listed while the caller runs, and days after it's killed" with scenarios {
+  with_list(() => {
+    caller = start_caller()
+    wait_until(3m - 10s)
+    bell = start_beeper()
+    wait_until(3m + 1s)
+    passed: List<Text> = ["1,Ann,BLUE,09:02,unsure", "2,Bo,RED,09:03,started"]
+    expect saved_starts() == passed + ["3,Cy,BLUE,09:04,waiting", "4,Di,BLUE,09:08,waiting"]
+
+    for process in [caller, bell] { process.signal(:kill) }
+    move_clock(47h)
+    state = read_file("state/state.json")
+    expect saved_starts() == passed + ["3,Cy,BLUE,09:04,unsure", "4,Di,BLUE,09:08,unsure"]
+    expect read_file("state/state.json") == state
+  })
+}
+
+test "no starts are listed from a state that's missing or damaged" with scenarios {
+  (folder, reason) = each(("elsewhere", "nothing is saved"), ("state", "is damaged"))
+  with_list(() => {
+    _ = ask(start_caller(), "quit")
+    write_file("state/state.json", `{"date":"2027-03-01"`)
+    printed = run_command("starts --state {folder}")
+    expect printed.exit_code == 2 and printed.stdout == "" and printed.stderr.contains(reason)
+  })
+}

@@ -2,7 +2,7 @@
 import csv
 import printf
 import ./race_day { RaceDay }
-import ./schedule { Minute, Start }
+import ./schedule { Minute, Runner, Start }
 
 // How long after the minute a beeper may still confirm that it played.
 pub const answer_time = 3s
@@ -49,16 +49,18 @@ pub const report_header = "start,status,bib,name,course,reason\n"
 pub fn report_rows(signals: [Signal], day: RaceDay) -> Text {
   var rows = csv.Writer.for_programs(',', line_ending: :lf)
   for signal in signals {
-    runner = signal.start.runner
     rows.write_cell(day.show_minute(signal.start.minute))
     rows.write_cell(signal.outcome.status)
-    for text in [runner.bib, runner.name, runner.course] {
-      rows.write_cell(printf.replace_control_chars(text))
-    }
-
+    write_runner(edit rows, signal.start.runner)
     rows.write_cell(signal.outcome.reason)
     rows.end_row()
   }
 
   rows.take_text()
+}
+
+pub fn write_runner(edit rows: csv.Writer, runner: Runner) {
+  for text in [runner.bib, runner.name, runner.course] {
+    rows.write_cell(printf.replace_control_chars(text))
+  }
 }
