@@ -7,7 +7,7 @@ import ./promises {
   keeps_starts,
 }
 import ./protocol { Frame, Name }
-import ./race_day { RaceDay, minute_of }
+import ./race_day { RaceDay, minute_of, unknown_minute }
 import ./saved
 import ./schedule { Minute, Rules, Schedule, Start }
 import ./signals { Answer, Awaited, BeeperId, Outcome, Signal }
@@ -159,7 +159,7 @@ pub fn Caller.restore(
     }
   }
 
-  ledger = state.ledger else Ledger()
+  ledger = state.full_ledger(list)
   saved.State { plan, is_held, flagged, unanswered, .. } = take state
   var caller = Caller {
     day,
@@ -510,7 +510,13 @@ fn Caller.describe_standing(self, bib: Str) -> Text {
     return if @list.has(bib) { "bib {bib} has no start" } else { describe_unlisted(bib) }
   }
 
-  summary = "bib {bib}: {status.name}, {@day.show_minute(start.minute)}"
+  time = if start.minute == unknown_minute {
+    "time unknown"
+  } else {
+    @day.show_minute(start.minute)
+  }
+
+  summary = "bib {bib}: {status.name}, {time}"
   if status is not :waiting {
     summary
   } else if start.minute < @plan.first_uncalled() {

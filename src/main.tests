@@ -572,3 +572,28 @@ test "no starts are listed from a state that's missing or damaged" with scenario
     expect printed.exit_code == 2 and printed.stdout == "" and printed.stderr.contains(reason)
   })
 }
+
+// This is from before there were standings. Ann has had her beep, and bibs 5 to 8 are flagged.
+const older_state = `{"date":"2027-03-01","plan":{"rules":{"boxes":3,"interval":2},"next":543,`
+  + `"delay":0,"starts":[`
+  + `{"runner":{"bib":"1","name":"Ann","course":"BLUE","listed":542},"minute":542},`
+  + `{"runner":{"bib":"8","name":"Hal","course":"RED","listed":510},"minute":540}]},`
+  + `"is_held":false,"flagged":["5","6","7","8"],"unanswered":[]}`
+
+test "an older state's passed starts are unsure, and nobody whom it flagged is lost"
+    with scenarios {
+  scenarios.run(main, autostart: false, files: [("state/state.json", older_state)], () => {
+    move_clock(2m + 5s)
+    booked: List<Text> = ["8,Hal,RED,09:00,unsure", "1,Ann,BLUE,09:02,unsure"]
+    expect saved_starts() == ["5,,,,unsure", "6,,,,unsure", "7,,,,unsure"] + booked
+
+    // Ed's row is as it was, Flo's and Hal's have changed, and bib 7's has gone.
+    write_file("list.csv", "bib,name,course,start\n5,Ed,Red,8:50\n6,Flo,Red,9:30\n8,Hal,Red,9:01\n")
+    caller = start_caller()
+    expect ask(caller, "where 7").ends_with("bib 7: unsure, time unknown")
+    write_file("list.csv", "bib,name,course,start\n")
+    wait(5s)
+    expect saved_starts() == ["6,,,,unsure", "7,,,,unsure", "5,Ed,RED,08:50,unsure"] + booked
+    expect report(caller).is_empty()
+  })
+}

@@ -4,6 +4,9 @@ import time
 import zone
 import ./schedule { Minute }
 
+// Stands for a past time that an older state folder didn't keep. It's shown as a blank.
+pub const unknown_minute: Minute = -(1 << 40)
+
 pub type RaceDay { pub readonly date: time.Date, local: zone.Zone, began: Moment }
 
 pub fn RaceDay.new(date: time.Date, take local: zone.Zone) -> RaceDay {
@@ -25,6 +28,7 @@ pub fn RaceDay.show_clock(self, race_time: Duration) -> Text {
 }
 
 pub fn RaceDay.show_minute(self, minute: Int) -> Text {
+  if minute == unknown_minute { return "" }
   @local.format("%H:%M", @began + minute * 1m)
 }
 

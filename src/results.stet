@@ -9,7 +9,7 @@ import ./signals
 pub fn standings(state: saved.State, now: Duration) -> List<Standing> {
   plan = state.plan
   next = if state.is_held { plan.next } else { max(plan.next, minute_of(now) + 1) }
-  known = state.ledger else ledger.Ledger()
+  known = state.full_ledger(Map())
   known.standings(plan.starts, next).sorted_by(one => (one.start.minute, one.start.runner.bib[..]))
 }
 

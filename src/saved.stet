@@ -4,7 +4,9 @@ import io
 import json { Json }
 import time
 import ./ledger { Ledger }
-import ./schedule { Rules, Schedule, Start }
+import ./race_day { unknown_minute }
+import ./schedule { Rules, Runner, Schedule, Start }
+import ./start_list { StartList }
 
 // `unanswered` has the starts whose beep had been sent, and not yet confirmed.
 pub data State {
@@ -17,6 +19,27 @@ pub data State {
 }
 
 pub State is Json { is_saved = true }
+
+// An older state has only the bibs of those who were flagged. They may be in the forest, so they
+// count even if the list can't say when they were due.
+pub fn State.full_ledger(self, list: StartList) -> Ledger {
+  if @ledger is some(kept) { return kept }
+  var recalled = Ledger()
+  for bib in @flagged { recalled.add(flagged_start(bib, @plan, list)) }
+  recalled
+}
+
+// A flagged time came before any start that was booked, so a row that doesn't has moved since.
+fn flagged_start(bib: Str, plan: Schedule, list: StartList) -> Start {
+  if list.get(bib) is some(row) and row.listed is some(listed) {
+    minute = listed + plan.delay
+    has_moved = minute >= plan.next
+      or plan.starts.any(start => start.minute <= minute and start.runner.bib == bib)
+    if not has_moved { return Start { runner: row, minute } }
+  }
+
+  Start { runner: Runner { bib, name: "", course: "", listed: none }, minute: unknown_minute }
+}
 
 fn file_in(folder: Path) -> Path { "{folder}/state.json" }
 
