@@ -29,7 +29,7 @@ pub type Caller {
   list: StartList,
   beeps: Countdown,
   last_tick: Duration,
-  flagged: Set<Text> = Set(),   // the bibs whose listed time has been reported as unscheduled
+  flagged: Set<Text> = Set(),   // the bibs whose row has a past time that needs no more notice
   warnings: Set<Text> = Set(),  // what's still wrong with the list, so that it's said only once
   news: News = News {},
 }
@@ -40,10 +40,10 @@ pub type Caller {
   claim every pub method except [fit_latecomer] { adds_only_listed(old @plan, @plan, @list) }
   claim every pub method except [change_list] { identical(@list, old @list) }
 
-  // Nobody loses their start, unless their row changes or goes before they're called.
-  claim every pub method {
-    keeps_starts(old @plan, @plan, @list) and @plan.rules == old @plan.rules
-  }
+  // Nobody loses their start, unless their row changes or goes before they're called, or the
+  // official strikes it out.
+  claim every pub method except [mark_absent] { keeps_starts(old @plan, @plan, @list) }
+  claim every pub method { @plan.rules == old @plan.rules }
 
   // During a hold nobody starts or moves forward, and nothing else delays anyone.
   claim every pub method {
@@ -74,8 +74,8 @@ pub type Caller {
 
   // A listed time that passes unscheduled is flagged, and whoever is flagged is reported.
   claim every pub method {
-    if flags_the_passed(old @plan, old @list, old @flagged) {
-      flags_the_passed(@plan, @list, @flagged)
+    if flags_the_passed(old @plan, old @list, old @flagged, old @ledger) {
+      flags_the_passed(@plan, @list, @flagged, @ledger)
     }
   }
   claim every method {
@@ -113,7 +113,7 @@ spec fn gives_none(signals: [Signal], from: Int) -> Bool {
 
 pub fn Caller.new(take day: RaceDay, rules: Rules, take list: StartList, now: Duration) -> Caller {
   claim identical(result.list, old list) and books_the_list(result.plan, result.list)
-  claim flags_the_passed(result.plan, result.list, result.flagged)
+  claim flags_the_passed(result.plan, result.list, result.flagged, result.ledger)
   claim adds_only_listed(Schedule(rules, minute_of(now) + 1), result.plan, result.list)
   claim result.plan.delay == 0
     and result.plan.next == minute_of(now) + 1
@@ -133,7 +133,7 @@ pub fn Caller.restore(
   now: Duration,
 ) -> Caller {
   claim identical(result.list, old list) and books_the_list(result.plan, result.list)
-  claim flags_the_passed(result.plan, result.list, result.flagged)
+  claim flags_the_passed(result.plan, result.list, result.flagged, result.ledger)
   claim keeps_starts(old state.plan, result.plan, result.list)
   claim adds_only_listed(old state.plan, result.plan, result.list)
   claim result.is_held == old state.is_held and result.plan.rules == old state.plan.rules
@@ -365,7 +365,7 @@ fn Caller.report(edit self, starts: [Start], outcome: Outcome) {
 
 pub fn Caller.change_list(edit self, take list: StartList) {
   claim identical(@list, old list) and books_the_list(@plan, @list)
-  claim flags_the_passed(@plan, @list, @flagged)
+  claim flags_the_passed(@plan, @list, @flagged, @ledger)
 
   @list = list
   @tell("the start list now has {@list.size.with_noun("runner", "runners")}")
@@ -381,7 +381,7 @@ fn Caller.tell_lost_starts(edit self, waiting: Set<Text>) {
 // This also runs each minute, since a row that was refused may have become possible, or overdue.
 fn Caller.follow_list(edit self) {
   claim books_the_list(@plan, @list) and @awaited == old @awaited
-  claim flags_the_passed(@plan, @list, @flagged)
+  claim flags_the_passed(@plan, @list, @flagged, @ledger)
   claim keeps_starts(old @plan, @plan, @list) and adds_only_listed(old @plan, @plan, @list)
 
   @clear_old_flags()
@@ -393,7 +393,7 @@ fn Caller.follow_list(edit self) {
     invariant every done in unbooked[..at] {
       if done.refusal is :passed {
         @flagged.has(done.runner.bib)
-          or any start in @plan.starts { start.runner.bib == done.runner.bib }
+          or any start in @plan.starts { @ledger.counts_for(done.runner.bib, start) }
       }
     }
 
@@ -426,7 +426,7 @@ fn Caller.clear_old_flags(edit self) {
 // Flags a listed start that passed without being called, unless its runner has had another.
 fn Caller.flag_unscheduled(edit self, row: Unbooked) {
   bib = row.runner.bib
-  if @flagged.has(bib) or @plan.starts.any(start => start.runner.bib == bib) { return }
+  if @flagged.has(bib) or @plan.starts.any(start => @ledger.counts_for(bib, start)) { return }
   @flagged.add(bib)
   start = Start { runner: row.runner, minute: row.minute }
   @ledger.add(start)
@@ -497,6 +497,24 @@ fn Caller.describe_place(self, minute: Minute) -> Text {
   } else {
     "called at {@day.show_minute(minute - @plan.rules.boxes)}, to start at {time}"
   }
+}
+
+// Strikes out the start that the runner's standing comes from.
+pub fn Caller.mark_absent(edit self, bib: Str) {
+  shown = @standing(bib) else return @tell_standing(bib)
+  if shown.status is :absent { return @refuse(bib, "every start is already struck out") }
+
+  row = @list.get(bib) else @plan.set_aside.get(bib) else shown.start.runner
+  @plan.strike_out(row)
+  @ledger.strike_out(shown)
+  @news.signals.push(Signal { start: shown.start, outcome: :absent })
+  if shown.status is not :waiting { @flagged.add(bib) }
+  @follow_list()
+  @announce(@describe_standing(bib))
+}
+
+fn Caller.refuse(edit self, bib: Str, reason: Str) {
+  @tell("{@describe_standing(bib)} (unchanged, since {reason})")
 }
 
 pub fn Caller.standing(self, bib: Str) -> Standing? {

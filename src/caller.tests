@@ -212,6 +212,65 @@ test "a flagged time takes a corrected name, and outlasts a new time and its row
     == Standing { start: Start { runner: renamed, minute: 580 }, status: :unsure }
 }
 
+test "an absent runner leaves their box, and a row that clashed with them is booked" {
+  rows = usual_rows()[..2] + [runner("x", "BLUE", 601)]
+  var caller = Caller(usual_day(), usual_rules, list_of(rows), 599m + 57s)
+  caller.mark_absent("a")
+  expect caller.frame(1).runners.is_empty()
+  expect caller.run_until(610m).all(beep => beep.minute == 601)
+  expect caller.outcomes() == "a@600:absent b@601:given x@601:given"
+  expect caller.take_news().notices.last() == "bib a: absent, 10:00"
+}
+
+test "each absent strikes out one start, and the last to be struck out is shown" {
+  var caller = usual_caller()
+  _ = caller.run_until(600m)
+  caller.fit_latecomer("a")
+  for _ in 0..3 { caller.mark_absent("a") }
+  expect caller.outcomes() == "a@600:given a@604:absent a@600:absent"
+  expect caller.take_news().notices[1..] == [
+    "bib a: started, 10:00",
+    "bib a: absent, 10:00",
+    "bib a: absent, 10:00 (unchanged, since every start is already struck out)",
+  ]
+}
+
+test "a beeper's answer is still reported, but doesn't bring back a start that's struck out" {
+  var caller = usual_caller()
+  _ = caller.tick(600m, [1])
+  caller.mark_absent("a")
+  caller.hear(Answer { beeper: 1, minute: 600, was_played: true })
+  expect caller.outcomes() == "a@600:absent a@600:given"
+  expect caller.describe_standing("a") == "bib a: absent, 10:00"
+}
+
+test "an absent runner's row waits until its course or time changes" {
+  row = runner("d", "BLUE", 606)
+  var caller = usual_caller()
+  caller.mark_absent("d")
+  caller.change_list(list_of([]))
+  caller.change_list(list_of([Runner { ..row, name: "Di" }]))
+  expect caller.standing("d") is some(shown)
+    and shown.status is :absent
+    and shown.start.runner.name == "Di"
+
+  changed = each(runner("d", "RED", 606), runner("d", "BLUE", 610))
+  caller.change_list(list_of([changed]))
+  expect caller.plan.upcoming("d") == changed.listed
+  caller.change_list(list_of([row]))
+  expect caller.describe_standing("d") == "bib d: waiting, 10:06, called at 10:03"
+}
+
+test "a passed start that's struck out keeps its distance, and only a new time to come is flagged" {
+  (listed, standing) = each((595, "bib a: absent, 10:00"), (601, "bib a: unsure, 10:01"))
+  var caller = Caller(usual_day(), usual_rules, list_of(usual_rows()[..1]), 599m)
+  _ = caller.run_until(600m)
+  caller.mark_absent("a")
+  caller.change_list(list_of([runner("a", "BLUE", listed)]))
+  expect caller.run_until(602m).is_empty()
+  expect caller.describe_standing("a") == standing
+}
+
 type Who = a | b | c | d | e
 type Soon = Int where 598 <= it <= 615
 

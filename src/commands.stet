@@ -1,7 +1,14 @@
 // What the official can type.
-pub type Command = hold | resume | late(bib: Text) | locate(bib: Text) | status | quit
+pub type Command =
+  | hold
+  | resume
+  | late(bib: Text)
+  | absent(bib: Text)
+  | locate(bib: Text)
+  | status
+  | quit
 
-pub const help = "the commands are: hold, resume, late BIB, where BIB, status, quit"
+pub const help = "the commands are: hold, resume, late BIB, absent BIB, where BIB, status, quit"
 
 pub fn parse(line: Str) -> Command? {
   (word, rest) = line.trim().cut(' ')
@@ -9,6 +16,7 @@ pub fn parse(line: Str) -> Command? {
     ("hold", _) => :hold  // It's urgent, so whatever follows the word is no reason to refuse it.
     ("resume", none) => :resume
     ("late", some(bib)) => :late(bib.trim())
+    ("absent", some(bib)) => :absent(bib.trim())
     ("where", some(bib)) => :locate(bib.trim())
     ("status", none) => :status
     ("quit", none) => :quit
@@ -19,4 +27,4 @@ pub fn parse(line: Str) -> Command? {
 expect parse(each("hold", " HOLD\r", "hold for a tractor")) == :hold
 expect parse("late  A7") == :late("A7")
 expect parse("Where  A 7") == :locate("A 7")
-expect parse(each("late", "where", "resume at noon", "go")) is none
+expect parse(each("late", "absent", "where", "resume at noon", "go")) is none

@@ -1,5 +1,7 @@
 // Brings the schedule into line with the start list, as far as the rules allow.
-import ./schedule { Minute, Refusal, Runner, Schedule, has_start, is_refusal_true, is_same_entry }
+import ./schedule {
+  Minute, Refusal, Runner, Schedule, has_start, is_refusal_true, is_same_entry, is_set_aside,
+}
 import ./start_list { StartList }
 
 // A row that the schedule doesn't follow. `minute` is the one that it asks for, after any holds.
@@ -33,9 +35,12 @@ pub fn apply(edit plan: Schedule, list: StartList) -> List<Unbooked> {
     (old plan.starts).has(start) or list.get(start.runner.bib) == start.runner
   }
 
-  // Every row with a time gets a start or is returned, and is returned only for a true reason.
+  // Every row with a time has a start, is set aside or is returned for a true reason.
   claim every _, row in list {
-    row.listed is none or is_booked(plan, row) or any refused in result { refused.runner == row }
+    row.listed is none
+      or is_booked(plan, row)
+      or is_set_aside(plan, row)
+      or any refused in result { refused.runner == row }
   }
 
   claim every refused in result {
@@ -61,11 +66,12 @@ pub fn apply(edit plan: Schedule, list: StartList) -> List<Unbooked> {
 
   plan.withdraw(outdated_bibs(plan, list))
   plan.correct_names(list)
+  plan.reinstate_changed(list)
 
   settled = settled_bibs(plan, list)
   var unbooked = List<Unbooked>()
   for bib, runner in list {
-    if settled.has(bib) { continue }
+    if settled.has(bib) or plan.set_aside.has(bib) { continue }
     listed = runner.listed else continue
     minute = listed + plan.delay
     if plan.book(runner, minute) is some(refusal) {

@@ -597,3 +597,19 @@ test "an older state's passed starts are unsure, and nobody whom it flagged is l
     expect report(caller).is_empty()
   })
 }
+
+test "an absent runner leaves the board at once, and gets no beep after a restart" with scenarios {
+  with_list(() => {
+    first = start_caller()
+    (display, bell) = (start_board(1), start_beeper())
+    wait_until(1m + 30s + 100ms)
+    expect ask(first, "absent 1") == "bib 1: absent, 09:02"
+    expect screen(display) == "1 09:01:30 Start at 09:02 (vacant)"
+
+    first.signal(:kill)
+    wait(1s)
+    second = start_caller()
+    wait_until(2m + 5s)
+    expect rings(bell) == "" and report(first) + report(second) == ["09:02 ABSENT 1"]
+  })
+}

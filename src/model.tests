@@ -7,7 +7,7 @@ import ./signals { Answer, Outcome, Signal }
 
 // `latest` is the latest time that the clock has shown. `beeped` has the starts whose beep the
 // `asked` beepers haven't answered, and `signals` are those not yet compared. `passed` has each
-// start that has passed or been flagged, and what became of it.
+// start that has passed or been flagged, and what became of it, until it goes to `struck`.
 pub data Model {
   rules: Rules,
   rows: List<Runner>,
@@ -22,6 +22,8 @@ pub data Model {
   asked: List<Int> = [],
   signals: List<Signal> = [],
   passed: List<Standing> = [],
+  struck: List<Start> = [],
+  set_aside: List<Runner> = [],
 }
 
 pub fn Model.new(rules: Rules, rows: [Runner], now: Duration) -> Model {
@@ -73,21 +75,48 @@ pub fn Model.standing(self, bib: Str) -> Standing? {
     }
   }
 
-  @passed.filter(one => one.start.runner.bib == bib).max_by(one => one.start.minute)
+  own = @passed.filter(one => one.start.runner.bib == bib)
+  if own.max_by(one => one.start.minute) is some(latest) { return latest }
+  Standing { start: try @struck.last_where(start => start.runner.bib == bib), status: :absent }
+}
+
+pub fn Model.mark_absent(edit self, bib: Str) {
+  Standing { start, status } = @standing(bib) else return
+  if status is :absent { return }
+  if status is :waiting {
+    @starts.retain(other => other != start)
+  } else {
+    @passed.retain(one => one.start != start)
+    @flagged.push(bib)
+  }
+
+  @struck.push(start)
+  @report([start], :absent)
+  if @set_aside.all(row => row.bib != bib) {
+    @set_aside.push(@rows.first_where(row => row.bib == bib) else start.runner)
+  }
+
+  @follow_rows()
+}
+
+fn Model.has_had_a_start(self, bib: Str) -> Bool {
+  @starts.any(start => start.runner.bib == bib and @passed.any(one => is_same(one.start, start)))
 }
 
 // Names never change in these races, so a row is unchanged if it equals the start's runner.
 fn Model.follow_rows(edit self) {
   @starts = @starts.filter(start => start.minute < @next + @rules.boxes or @rows.has(start.runner))
   for row in copy @rows {
+    @set_aside.retain(was => was.bib != row.bib or was == row)
     listed = row.listed else continue
     if listed + @delay >= @next { @flagged.retain(bib => bib != row.bib) }
+    if @set_aside.has(row) { continue }
     if @is_waiting(row.bib) or @starts.any(start => start.runner == row) { continue }
 
     start = Start { runner: row, minute: listed + @delay }
     if start.minute >= @next {
       if @is_vacant(row.course, start.minute) { @starts.push(start) }
-    } else if not @flagged.has(row.bib) and @starts.all(other => other.runner.bib != row.bib) {
+    } else if not @flagged.has(row.bib) and not @has_had_a_start(row.bib) {
       @flagged.push(row.bib)
       @pass([start])
       @report([start], :unscheduled)

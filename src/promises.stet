@@ -1,13 +1,14 @@
 // The terms in which the caller's claims state the rules of the start. None of this runs.
 import ./entries { is_booked, is_listed }
-import ./schedule { Runner, Schedule, Start, has_room, has_start, is_same_entry }
+import ./ledger { Ledger }
+import ./schedule { Runner, Schedule, Start, has_room, has_start, is_same_entry, is_set_aside }
 import ./start_list { StartList }
 
 // Every row with a time has been given a start, unless something stands in its way.
 pub spec fn books_the_list(plan: Schedule, list: StartList) -> Bool {
   every _, row in list {
     if row.listed is some(listed) {
-      is_booked(plan, row) or is_blocked(plan, row, listed + plan.delay)
+      is_booked(plan, row) or is_set_aside(plan, row) or is_blocked(plan, row, listed + plan.delay)
     }
   }
 }
@@ -21,11 +22,19 @@ spec fn is_blocked(plan: Schedule, row: Runner, minute: Int) -> Bool {
     }
 }
 
-// A row whose time has passed is flagged, unless its runner has had a start or has one to come.
-pub spec fn flags_the_passed(plan: Schedule, list: StartList, flagged: Set<Text>) -> Bool {
+// A row whose time has passed is flagged, unless it's set aside or its runner has a start that
+// isn't struck out.
+pub spec fn flags_the_passed(
+  plan: Schedule,
+  list: StartList,
+  flagged: Set<Text>,
+  known: Ledger,
+) -> Bool {
   flags_none_early(plan, list, flagged) and every bib, row in list {
     if row.listed is some(listed) and listed + plan.delay < plan.next {
-      flagged.has(bib) or any start in plan.starts { start.runner.bib == bib }
+      flagged.has(bib)
+        or is_set_aside(plan, row)
+        or any start in plan.starts { known.counts_for(bib, start) }
     }
   }
 }

@@ -24,11 +24,13 @@ pub fn Start.correct_name(edit self, runners: Map<Text, Runner>) {
 }
 
 // `starts` keeps the past ones too, since later runners have to keep their distance from them.
+// `set_aside` has the rows of runners who were struck out, which aren't booked until they change.
 pub type Schedule {
   pub readonly rules: Rules,
   pub readonly next: Minute,       // the first minute that hasn't been started
   pub readonly delay: Minute = 0,  // what all holds have added to the listed times
   pub readonly starts: List<Start> = [],
+  pub readonly set_aside: Map<Text, Runner> = Map(),
 }
   // Runners on the same course are at least the interval apart.
   // allow(slow-guard): a schedule is read only at a restart, and holds one race.
@@ -46,8 +48,8 @@ pub type Schedule {
       if i != j and a.minute >= @next and b.minute >= @next { a.runner.bib != b.runner.bib }
     }
   }
-  // Whoever has been called keeps their minute and their course, unless the start is held.
-  claim every method except [postpone_to, hold_until] { keeps_called(old self, self) }
+  // Whoever has been called keeps their minute and their course, unless it's held or struck out.
+  claim every method except [postpone_to, hold_until, strike_out] { keeps_called(old self, self) }
   claim every method except [postpone_to, hold_until] { @delay == old @delay }
   claim every method { @rules == old @rules }
 
@@ -74,6 +76,10 @@ pub spec fn has_start(starts: [Start], runner: Runner, minute: Int) -> Bool {
   any start in starts {
     start.minute == minute and is_same_entry(start.runner, runner)
   }
+}
+
+pub spec fn is_set_aside(plan: Schedule, row: Runner) -> Bool {
+  plan.set_aside.get(row.bib) is some(was) and is_same_entry(was, row)
 }
 
 pub fn Schedule.new(rules: Rules, next: Minute) -> Schedule { Schedule { rules, next } }
@@ -192,6 +198,24 @@ pub fn Schedule.withdraw(edit self, bibs: Set<Text>) {
 
   first_uncalled = @first_uncalled()
   @starts.retain(start => start.minute < first_uncalled or not bibs.has(start.runner.bib))
+}
+
+// Sets the row aside, and takes out any start that its runner is waiting for, even from a box.
+pub fn Schedule.strike_out(edit self, row: Runner) {
+  claim @starts
+    == (old @starts).filter(start => start.minute < @next or start.runner.bib != row.bib)
+  claim @next == old @next and is_set_aside(self, row)
+
+  next = @next
+  @starts.retain(start => start.minute < next or start.runner.bib != row.bib)
+  @set_aside[row.bib] = row
+}
+
+// A row that has gone stays set aside, since it may come back as it was.
+pub fn Schedule.reinstate_changed(edit self, rows: Map<Text, Runner>) {
+  @set_aside.retain((bib, was) => {
+    if rows.get(bib) is some(row) { row == Runner { ..was, name: row.name } } else { true }
+  })
 }
 
 pub fn Schedule.correct_names(edit self, runners: Map<Text, Runner>) {

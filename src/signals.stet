@@ -16,6 +16,7 @@ pub table Outcome | status: Str   | reason: Str {
   skipped         | "MISSED"      | "the beeper couldn't play it in time"
   no_answer       | "UNCONFIRMED" | "the beeper didn't answer"
   interrupted     | "UNCONFIRMED" | "the caller stopped around this time"
+  absent          | "ABSENT"      | ""
 }
 
 pub data Signal { start: Start, outcome: Outcome }
