@@ -508,9 +508,33 @@ pub fn Caller.mark_absent(edit self, bib: Str) {
   @plan.strike_out(row)
   @ledger.strike_out(shown)
   @news.signals.push(Signal { start: shown.start, outcome: :absent })
-  if shown.status is not :waiting { @flagged.add(bib) }
+  if shown.status is not :waiting { @excuse_past_time(bib) }
   @follow_list()
   @announce(@describe_standing(bib))
+}
+
+// Records that the runner set off at the time shown. It books nothing, since an absent runner's
+// minute may have gone to someone else.
+pub fn Caller.mark_left(edit self, bib: Str) {
+  Standing { start, status } = @standing(bib) else return @tell_standing(bib)
+  if status is :started { return @refuse(bib, "that's already confirmed") }
+
+  // During a hold, the schedule's next minute runs ahead of the clock.
+  if status is :waiting or (status is :absent and start.minute > minute_of(@last_tick)) {
+    return @refuse(bib, "that time hasn't passed")
+  }
+
+  if status is :absent { @ledger.add(start) }
+  @ledger.confirm([start])
+  @news.signals.push(Signal { start, outcome: :left })
+  @excuse_past_time(bib)
+  @announce(@describe_standing(bib))
+}
+
+// Once a runner has had a start, a past time in their row may just record when they left.
+fn Caller.excuse_past_time(edit self, bib: Str) {
+  @flagged.add(bib)
+  @clear_old_flags()
 }
 
 fn Caller.refuse(edit self, bib: Str, reason: Str) {

@@ -271,6 +271,47 @@ test "a passed start that's struck out keeps its distance, and only a new time t
   expect caller.describe_standing("a") == standing
 }
 
+test "left confirms an unsure runner, whatever the beeper then says, and no other runner" {
+  var caller = usual_caller()
+  _ = caller.tick(600m, [1])
+  caller.mark_left("a")
+  caller.hear(Answer { beeper: 1, minute: 600, was_played: false })
+  expect caller.outcomes() == "a@600:left a@600:skipped"
+  expect caller.take_news().notices[0] == "bib a: started, 10:00"
+
+  for bib in ["a", "b", "z"] { caller.mark_left(bib) }
+  expect caller.take_news() == News {
+    notices: [
+      "bib a: started, 10:00 (unchanged, since that's already confirmed)",
+      "bib b: waiting, 10:01, in box 1 (unchanged, since that time hasn't passed)",
+      "bib z isn't in the start list",
+    ],
+  }
+}
+
+test "an absent runner can't have left before their time, even in a hold" {
+  (now, status) = each((600m - 1ms, "absent"), (600m, "started"))
+  var caller = usual_caller()
+  caller.mark_absent("a")
+  caller.hold()
+  _ = caller.tick(now, [1])
+  caller.mark_left("a")
+  expect caller.describe_standing("a") == "bib a: {status}, 10:00"
+}
+
+test "a runner who left in a minute that went to another is recorded, and not scheduled" {
+  var rows = [runner("a", "BLUE", 600), runner("x", "BLUE", 600)]
+  var caller = Caller(usual_day(), usual_rules, list_of(rows), 599m)
+  caller.mark_absent("a")
+  _ = caller.run_until(602m)
+  caller.mark_left("a")
+  rows[0].listed = 601
+  caller.change_list(list_of(rows))
+  expect caller.outcomes() == "a@600:absent x@600:given a@600:left"
+  expect caller.describe_standing("a") == "bib a: started, 10:00"
+  expect helpers.times(caller.plan) == "x@600"
+}
+
 type Who = a | b | c | d | e
 type Soon = Int where 598 <= it <= 615
 

@@ -4,11 +4,13 @@ pub type Command =
   | resume
   | late(bib: Text)
   | absent(bib: Text)
+  | left(bib: Text)
   | locate(bib: Text)
   | status
   | quit
 
-pub const help = "the commands are: hold, resume, late BIB, absent BIB, where BIB, status, quit"
+pub const help =
+  "the commands are: hold, resume, late BIB, absent BIB, left BIB, where BIB, status, quit"
 
 pub fn parse(line: Str) -> Command? {
   (word, rest) = line.trim().cut(' ')
@@ -17,6 +19,7 @@ pub fn parse(line: Str) -> Command? {
     ("resume", none) => :resume
     ("late", some(bib)) => :late(bib.trim())
     ("absent", some(bib)) => :absent(bib.trim())
+    ("left", some(bib)) => :left(bib.trim())
     ("where", some(bib)) => :locate(bib.trim())
     ("status", none) => :status
     ("quit", none) => :quit
@@ -27,4 +30,4 @@ pub fn parse(line: Str) -> Command? {
 expect parse(each("hold", " HOLD\r", "hold for a tractor")) == :hold
 expect parse("late  A7") == :late("A7")
 expect parse("Where  A 7") == :locate("A 7")
-expect parse(each("late", "absent", "where", "resume at noon", "go")) is none
+expect parse(each("late", "absent", "left", "where", "resume at noon", "go")) is none

@@ -99,6 +99,17 @@ pub fn Model.mark_absent(edit self, bib: Str) {
   @follow_rows()
 }
 
+pub fn Model.mark_left(edit self, bib: Str) {
+  Standing { start, status } = @standing(bib) else return
+  if status is :unsure or (status is :absent and start.minute * 1m <= @now) {
+    @passed.retain(one => one.start != start)
+    @passed.push(Standing { start, status: :started })
+    @report([start], :left)
+    @flagged.push(bib)
+    @follow_rows()
+  }
+}
+
 fn Model.has_had_a_start(self, bib: Str) -> Bool {
   @starts.any(start => start.runner.bib == bib and @passed.any(one => is_same(one.start, start)))
 }

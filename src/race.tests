@@ -47,6 +47,7 @@ type Step =
   | resume
   | late(Who)
   | absent(Who)
+  | left(Who)
   | edit_row(Who, is_blue: Bool, listed: Soon?)
   | remove_row(Who)
   | connect(Beepers)
@@ -187,6 +188,10 @@ fn Race.take_step(edit self, step: Step) {
       @caller.mark_absent(who.name)
       @model.mark_absent(who.name)
     }
+    :left(who) => {
+      @caller.mark_left(who.name)
+      @model.mark_left(who.name)
+    }
     :edit_row(who, is_blue, listed) =>
       @change_row(who, runner(who.name, if is_blue { "BLUE" } else { "RED" }, listed))
     :remove_row(who) => @change_row(who, none)
@@ -224,7 +229,7 @@ fn Race.finish(edit self) {
   while not @caller.plan.waiting_bibs().is_empty() { @take_step(:run_to_the_minute) }
   @take_step(:restart(:quit, 0, none))
 
-  signals = @report.filter(signal => signal.outcome is not :unscheduled | :absent)
+  signals = @report.filter(signal => signal.outcome is not :unscheduled | :absent | :left)
   for start in @caller.plan.starts { expect signals.any(signal => signal.start == start) }
   for signal in signals {
     if signal.outcome is :given { expect @rung.has(signal.start.minute) }

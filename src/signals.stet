@@ -17,6 +17,7 @@ pub table Outcome | status: Str   | reason: Str {
   no_answer       | "UNCONFIRMED" | "the beeper didn't answer"
   interrupted     | "UNCONFIRMED" | "the caller stopped around this time"
   absent          | "ABSENT"      | ""
+  left            | "LEFT"        | ""
 }
 
 pub data Signal { start: Start, outcome: Outcome }

@@ -135,6 +135,7 @@ fn StartLine.obey(edit self, line: Str) {
     :resume => @caller.resume()
     :late(bib) => @caller.fit_latecomer(bib)
     :absent(bib) => @caller.mark_absent(bib)
+    :left(bib) => @caller.mark_left(bib)
     :locate(bib) => @caller.tell_standing(bib)
     :status => @caller.tell_status(@devices.board_count(), @devices.beepers().size)
     :quit => @is_over = true
