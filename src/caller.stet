@@ -13,8 +13,8 @@ import ./schedule { Minute, Rules, Schedule, Start }
 import ./signals { Answer, Awaited, BeeperId, Outcome, Signal }
 import ./start_list { StartList }
 
-// Runners get at least this long between the end of a hold and their start.
-const notice_after_hold = 10s
+// Runners get at least this long before their start, after a hold or when it's chosen for them.
+const least_notice = 10s
 
 // `signals` are for the report, and `notices` are for the official. `has_changed` means that the
 // state needs saving.
@@ -37,7 +37,9 @@ pub type Caller {
   claim every pub method {
     if books_the_list(old @plan, old @list) { books_the_list(@plan, @list) }
   }
-  claim every pub method except [fit_latecomer] { adds_only_listed(old @plan, @plan, @list) }
+  claim every pub method except [fit_latecomer, fit_latecomer_at] {
+    adds_only_listed(old @plan, @plan, @list)
+  }
   claim every pub method except [change_list] { identical(@list, old @list) }
 
   // Nobody loses their start, unless their row changes or goes before they're called, or the
@@ -449,7 +451,7 @@ pub fn Caller.hold(edit self) {
 }
 
 fn Caller.extend_hold(edit self) {
-  earliest = minute_of(@last_tick + notice_after_hold) + 1
+  earliest = minute_of(@last_tick + least_notice) + 1
   if earliest <= @plan.next { return }
   @plan.hold_until(earliest)
   @follow_list()
@@ -484,10 +486,50 @@ pub fn Caller.fit_latecomer(edit self, bib: Str) {
 
   runner = @list.get(bib) else return @tell(describe_unlisted(bib))
   minute = @plan.fit(runner) catch schedule.NotLate(booked) {
-    return @tell("bib {bib} isn't late: {@describe_place(booked.minute)}")
+    return @tell_not_late(bib, booked.minute)
   }
 
+  @announce_fitted(bib, minute)
+}
+
+// Gives a latecomer exactly this time on the clock, even if it's in a box.
+pub fn Caller.fit_latecomer_at(edit self, bib: Str, time: Str) {
+  // It's given just when the rules allow it, and nobody else's start changes.
+  claim if @list.get(bib) is some(row)
+      and @day.read_minute(time) is some(minute)
+      and not @is_held
+      and (old @plan).upcoming(bib) is none
+      and minute >= @plan.next
+      and minute * 60_000_000 - @last_tick.micros() >= 10_000_000
+      and schedule.has_room(old @plan.starts, @plan.rules.interval, row.course, minute) {
+    @plan.starts == old @plan.starts + [Start { runner: row, minute }]
+  } else {
+    @plan.starts == old @plan.starts
+  }
+
+  runner = @list.get(bib) else return @tell(describe_unlisted(bib))
+  refused = "bib {bib} isn't fitted in"
+  minute = @day.read_minute(time)
+    else return @tell("{refused}: {time} isn't a start minute, such as 10:04")
+
+  if @is_held { return @tell("{refused}: the start is held") }
+  too_soon = "{refused}: {time} on {@day.date} has passed, or is less than 10 s away"
+  if minute * 1m < @last_tick + least_notice { return @tell(too_soon) }
+
+  match @plan.book(runner, minute) {
+    none => @announce_fitted(bib, minute)
+    some(:already_waiting(booked)) => @tell_not_late(bib, booked)
+    some(:passed) => @tell(too_soon)
+    some(:too_close) => @tell("{refused}: {time} is too close to another start on {runner.course}")
+  }
+}
+
+fn Caller.announce_fitted(edit self, bib: Str, minute: Minute) {
   @announce("bib {bib} is fitted in: {@describe_place(minute)}")
+}
+
+fn Caller.tell_not_late(edit self, bib: Str, booked: Minute) {
+  @tell("bib {bib} isn't late: {@describe_place(booked)}")
 }
 
 fn Caller.describe_place(self, minute: Minute) -> Text {

@@ -312,6 +312,39 @@ test "a runner who left in a minute that went to another is recorded, and not sc
   expect helpers.times(caller.plan) == "x@600"
 }
 
+test "a latecomer is given exactly the minute asked for, with no delay added, or told why not" {
+  var caller = usual_caller()
+  _ = caller.run_until(600m + 20s)
+  caller.hold()
+  caller.fit_latecomer_at("a", "10:30")
+  _ = caller.run_until(602m + 20s)
+  caller.resume()
+  for time in ["10:61", "10:02", "10:05", "10:06", "10:30"] { caller.fit_latecomer_at("a", time) }
+  caller.fit_latecomer_at("z", "10:30")
+  expect caller.take_news().notices == [
+    "the start is held",
+    "bib a isn't fitted in: the start is held",
+    "resumed: the start is 2 min behind the list",
+    "bib a isn't fitted in: 10:61 isn't a start minute, such as 10:04",
+    "bib a isn't fitted in: 10:02 on 2027-03-01 has passed, or is less than 10 s away",
+    "bib a isn't fitted in: 10:05 is too close to another start on BLUE",
+    "bib a is fitted in: called at 10:03, to start at 10:06",
+    "bib a isn't late: called at 10:03, to start at 10:06",
+    "bib z isn't in the start list",
+  ]
+}
+
+test "a latecomer may go straight to the line, with 10 s to spare" {
+  (now, standing) = each(
+    (599m + 50s, "bib b: waiting, 10:00, in box 1"),
+    (599m + 50s + 1ms, "bib b: absent, 10:01"),
+  )
+  var caller = Caller(usual_day(), usual_rules, list_of(usual_rows()), now)
+  caller.mark_absent("b")
+  caller.fit_latecomer_at("b", "10:00")
+  expect caller.describe_standing("b") == standing
+}
+
 type Who = a | b | c | d | e
 type Soon = Int where 598 <= it <= 615
 

@@ -148,6 +148,12 @@ pub fn Model.fit_latecomer(edit self, bib: Str) {
   @starts.push(Start { runner: row, minute })
 }
 
+pub fn Model.fit_latecomer_at(edit self, bib: Str, minute: Minute) {
+  row = @rows.first_where(row => row.bib == bib) else return
+  if @is_held or @is_waiting(bib) or minute < @next or minute * 1m - @now < 10s { return }
+  if @is_vacant(row.course, minute) { @starts.push(Start { runner: row, minute }) }
+}
+
 pub fn Model.hold(edit self) {
   @is_held = true
   @stand_still()

@@ -46,6 +46,7 @@ type Step =
   | hold
   | resume
   | late(Who)
+  | late_at(Who, ahead: Few)
   | absent(Who)
   | left(Who)
   | edit_row(Who, is_blue: Bool, listed: Soon?)
@@ -183,6 +184,11 @@ fn Race.take_step(edit self, step: Step) {
     :late(who) => {
       @caller.fit_latecomer(who.name)
       @model.fit_latecomer(who.name)
+    }
+    :late_at(who, ahead) => {
+      minute = now / 1m + ahead
+      @caller.fit_latecomer_at(who.name, "{minute / 60}:{(minute % 60).zero_pad(2)}")
+      @model.fit_latecomer_at(who.name, minute)
     }
     :absent(who) => {
       @caller.mark_absent(who.name)

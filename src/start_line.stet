@@ -134,6 +134,7 @@ fn StartLine.obey(edit self, line: Str) {
     :hold => @caller.hold()
     :resume => @caller.resume()
     :late(bib) => @caller.fit_latecomer(bib)
+    :late_at(bib, time) => @caller.fit_latecomer_at(bib, time)
     :absent(bib) => @caller.mark_absent(bib)
     :left(bib) => @caller.mark_left(bib)
     :locate(bib) => @caller.tell_standing(bib)
