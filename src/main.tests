@@ -613,3 +613,79 @@ test "an absent runner leaves the board at once, and gets no beep after a restar
     expect rings(bell) == "" and report(first) + report(second) == ["09:02 ABSENT 1"]
   })
 }
+
+const ticket_list =
+  "bib,name,course,start\n1,Ann,Blue,10:00\n2,Bo,Blue,10:02\n3,Cy,Blue,\n10,Di,Red,10:02\n"
+
+// Types the commands at a caller for that date, which has to give the reply, and returns its rows.
+fn rows_on(date: Str, typed: Str, reply: Str) -> List<Text> {
+  printed = run_command(
+    "call list.csv --state state --listen 127.0.0.1:8090 --date {date}",
+    input: "{typed}\nquit\n",
+  )
+  expect printed.exit_code == 0 and printed.stderr.contains(reply)
+  expect printed.stdout.starts_with("start,status,bib,name,course,reason\n")
+  printed.stdout.lines()[1..].map(row => copy row)
+}
+
+test "an absent runner's minute goes to a latecomer, and they come late themselves" with scenarios {
+  with_list(() => {
+    write_file("list.csv", ticket_list)
+    expect rows_on("2099-06-01", "absent 1\nlate 3 10:01\nlate 3 10:00", "bib 1: absent, 10:00")
+      == ["10:00,ABSENT,1,Ann,BLUE,"]
+    expect saved_starts() == [
+      "1,Ann,BLUE,10:00,absent", "3,Cy,BLUE,10:00,waiting", "10,Di,RED,10:02,waiting",
+      "2,Bo,BLUE,10:02,waiting",
+    ]
+
+    typed =
+      "late 1 10:00\nleft 1\nleft 2\nhold\nlate 1 10:06\nabsent 10\nresume\nlate 1 10:04\nwhere 1"
+    expect rows_on("2099-06-01", typed, "bib 1: waiting, 10:04") == ["10:02,ABSENT,10,Di,RED,"]
+    expect saved_starts() == [
+      "3,Cy,BLUE,10:00,waiting", "10,Di,RED,10:02,absent", "2,Bo,BLUE,10:02,waiting",
+      "1,Ann,BLUE,10:04,waiting",
+    ]
+  })
+}
+
+test "flagged runners are confirmed or struck out, even after their rows have gone" with scenarios {
+  with_list(() => {
+    write_file("list.csv", ticket_list)
+    typed = "left 1\nabsent 2\nabsent 2\nabsent 3\nwhere 10"
+    expect rows_on("2020-06-01", typed, "bib 10: unsure, 10:02") == [
+      "10:00,MISSED,1,Ann,BLUE,the time passed before the runner was scheduled",
+      "10:02,MISSED,2,Bo,BLUE,the time passed before the runner was scheduled",
+      "10:02,MISSED,10,Di,RED,the time passed before the runner was scheduled",
+      "10:00,LEFT,1,Ann,BLUE,",
+      "10:02,ABSENT,2,Bo,BLUE,",
+    ]
+
+    write_file("list.csv", "bib,name,course,start\n3,Cy,Blue,\n")
+    expect rows_on("2020-06-01", "left 2", "bib 2: started, 10:02") == ["10:02,LEFT,2,Bo,BLUE,"]
+    expect saved_starts()
+      == ["1,Ann,BLUE,10:00,started", "10,Di,RED,10:02,unsure", "2,Bo,BLUE,10:02,started"]
+  })
+}
+
+test "whatever fails, the standings that the official was told are the ones saved" with scenarios {
+  with_list(() => {
+    move_clock(2m + 5s)
+    caller = start_caller()
+    wait(1s)
+    simulate(() => {
+      for command in ["left 1", "absent 3", "late 3 9:06"] {
+        caller.type_text("{command}\n")
+        wait(200ms)
+      }
+    })
+
+    caller.signal(:kill)
+    wait(1s)
+    rows = saved_starts()
+    expect rows.size == 4
+    promised = copy caller.stderr().cut_text("NOT SAVED").0
+    if promised.contains("bib 1: started") { expect rows.has("1,Ann,BLUE,09:02,started") }
+    if promised.contains("bib 3: absent") { expect not rows.has("3,Cy,BLUE,09:04,waiting") }
+    if promised.contains("bib 3 is fitted in") { expect rows.has("3,Cy,BLUE,09:06,waiting") }
+  })
+}

@@ -2,7 +2,9 @@
 import json
 import ./caller { Caller }
 import ./helpers { list_of, runner, usual_day }
+import ./ledger { id_of }
 import ./model { Model }
+import ./results
 import ./saved
 import ./schedule { Rules, Runner }
 import ./signals { Answer, Signal }
@@ -229,11 +231,25 @@ fn in_order(signals: [Signal]) -> List<Signal> {
   signals.sorted_by(signal => (signal.start.minute, signal.start.runner.bib[..]))
 }
 
+// Whoever the report may have sent off is listed once, and not as absent unless a row says so.
+fn Race.check_forest(self) {
+  listed = results.standings(@on_disk.state, @model.now)
+  for signal in @report {
+    id = id_of(signal.start)
+    own = listed.filter(standing => standing.start.runner.bib == id.bib)
+    expect own.size == 1
+    if not @report.any(other => other.outcome is :absent and id_of(other.start) == id) {
+      expect own[0].status is :started | :unsure and own[0].start.minute >= id.minute
+    }
+  }
+}
+
 // Runs until everyone has started, and checks the report against the bells, without the model.
 fn Race.finish(edit self) {
   for step in [Step.set_disk(:working), :resume] { @take_step(step) }
   while not @caller.plan.waiting_bibs().is_empty() { @take_step(:run_to_the_minute) }
   @take_step(:restart(:quit, 0, none))
+  if not @has_lost_a_save { @check_forest() }
 
   signals = @report.filter(signal => signal.outcome is not :unscheduled | :absent | :left)
   for start in @caller.plan.starts { expect signals.any(signal => signal.start == start) }
@@ -256,6 +272,36 @@ test "whatever happens, the caller agrees with the model" (
 ) {
   var race = Race(Rules { boxes, interval }, beepers)
   for step in steps { race.take_step(step) }
+  race.finish()
+}
+
+// Steps that are drawn freely seldom pile up on one runner, as these do.
+const steps_for_one: List<Step> = [
+  :absent(:a),
+  :left(:a),
+  :late(:a),
+  :late_at(:a, 1),
+  :late_at(:a, 2),
+  :remove_row(:a),
+  :edit_row(:a, true, 598),
+  :edit_row(:a, true, 600),
+  :edit_row(:a, false, 600),
+  :edit_row(:a, true, 603),
+  :edit_row(:a, true, 610),
+  :stall_to_a_minute(1, :exact),
+  :stall_to_a_minute(2, :too_late),
+  :set_clock_back(70),
+  :hold,
+  :resume,
+  :restart(:crash, 60, none),
+]
+
+test "whatever happens to one runner, the caller agrees with the model" (
+  beeper: Beeper,
+  picks: [u8; 30],
+) {
+  var race = Race(Rules { boxes: 1, interval: 2 }, [beeper])
+  for pick in picks { race.take_step(steps_for_one[pick % steps_for_one.size]) }
   race.finish()
 }
 

@@ -1,6 +1,7 @@
 #!/usr/bin/env python3
-"""Runs a 10,000-runner start through a beep, a latecomer, a hold, a redraw and a restart."""
+"""Runs a 10,000-runner start through a beep, each command, a redraw and a restart."""
 import time
+from collections import Counter
 
 from race import Race
 
@@ -29,6 +30,17 @@ with Race("large", draw(range(RUNNERS)), 15) as race:
 
     caller.stdin.write(b"late 0\n")
     timed_reply(race, "bib 0 is fitted in: called at 16:37, to start at 16:40")
+    for command, reply in [
+            ("absent 1", "bib 1: absent, 10:00"), ("left 1", "bib 1: started, 10:00"),
+            ("absent 52", "bib 52: absent, 10:02"), ("late 2 10:02", "bib 2 is fitted in"),
+            ("where 2", "bib 2: waiting, 10:02")]:
+        caller.stdin.write(f"{command}\n".encode())
+        timed_reply(race, reply)
+
+    assert race.start("starts", "starts", "--state", "state").wait(30) == 0
+    statuses = Counter(row.split(",")[-1] for row in race.read("starts.stdout").splitlines()[1:])
+    assert statuses == {"started": 48, "absent": 1, "waiting": 9951}, statuses
+
     caller.stdin.write(b"hold\n")
     race.write_list(draw([*range(100), *reversed(range(100, RUNNERS))]))
     timed_reply(race, "the start list now has")
