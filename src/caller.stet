@@ -417,6 +417,11 @@ fn Caller.follow_list(edit self) {
 // A runner who has been given a new time may miss that one too.
 fn Caller.clear_old_flags(edit self) {
   claim flags_none_early(@plan, @list, @flagged)
+  claim every bib, row in @list {
+    if row.listed is some(listed) and listed + @plan.delay < @plan.next {
+      @flagged.has(bib) == (old @flagged).has(bib)
+    }
+  }
 
   for bib, row in @list {
     if row.listed is some(listed) and listed + @plan.delay >= @plan.next {
@@ -575,6 +580,8 @@ pub fn Caller.mark_left(edit self, bib: Str) {
 
 // Once a runner has had a start, a past time in their row may just record when they left.
 fn Caller.excuse_past_time(edit self, bib: Str) {
+  proved require any signal in @news.signals { signal.start.runner.bib == bib }
+
   @flagged.add(bib)
   @clear_old_flags()
 }

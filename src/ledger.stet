@@ -18,6 +18,7 @@ pub type Ledger {
   pub readonly struck: Set<StartId> = Set(),  // only passed starts, as others leave the schedule
   pub readonly last_struck: Map<Text, Start> = Map(),
 }
+  claim every bib, start in @last_struck { start.runner.bib == bib }
 
 pub Ledger is Json
 

@@ -22,8 +22,8 @@ spec fn is_blocked(plan: Schedule, row: Runner, minute: Int) -> Bool {
     }
 }
 
-// A row whose time has passed is flagged, unless it's set aside or its runner has a start that
-// isn't struck out.
+// A row whose time has passed is flagged, unless it was booked or set aside, or its runner has
+// another start that's to come or isn't struck out.
 pub spec fn flags_the_passed(
   plan: Schedule,
   list: StartList,
@@ -33,7 +33,9 @@ pub spec fn flags_the_passed(
   flags_none_early(plan, list, flagged) and every bib, row in list {
     if row.listed is some(listed) and listed + plan.delay < plan.next {
       flagged.has(bib)
+        or is_booked(plan, row)
         or is_set_aside(plan, row)
+        or plan.upcoming(bib) is not none
         or any start in plan.starts { known.counts_for(bib, start) }
     }
   }
