@@ -1,10 +1,10 @@
 // The caller's decisions. It's told the time and what has happened, and uses no ports.
 import ./countdown { Beep, Countdown, is_on_the_minute }
 import ./entries { Unbooked }
-import ./ledger { Ledger, Standing }
+import ./ledger { Ledger, Standing, StartId, id_of, keeps_records }
 import ./promises {
   adds_only_listed, books_the_list, first_minute, flags_none_early, flags_the_passed, keeps_boxes,
-  keeps_starts,
+  keeps_starts, may_have_left,
 }
 import ./protocol { Frame, Name }
 import ./race_day { RaceDay, minute_of, unknown_minute }
@@ -91,6 +91,14 @@ pub type Caller {
     gives_none(@news.signals, old @news.signals.size)
   }
 
+  // A passed start counts until the official strikes it out.
+  claim every pub method except [mark_absent] {
+    every id: StartId {
+      if may_have_left(id, old @plan, old @ledger) { may_have_left(id, @plan, @ledger) }
+    }
+  }
+  claim every method except [mark_absent] { keeps_records(old @ledger, @ledger) }
+
 // The beep's time has been seen to pass, or its minute has been started.
 spec fn is_spent(caller: Caller, beep: Beep) -> Bool {
   beep.due <= caller.beeps.passed or beep.minute < caller.plan.next
@@ -161,6 +169,9 @@ pub fn Caller.restore(
     }
   }
 
+  // Whoever may have left still counts.
+  claim keeps_records((old state).full_ledger(old list), result.ledger)
+
   ledger = state.full_ledger(list)
   saved.State { plan, is_held, flagged, unanswered, .. } = take state
   var caller = Caller {
@@ -189,6 +200,7 @@ pub fn Caller.restore(
 }
 
 fn Caller.report_downtime(edit self) {
+  claim @plan.next == max(old @plan.next, first_minute(@last_tick, false))
   claim every start in old @plan.starts {
     if old @plan.next <= start.minute < @plan.next { is_reported(@news.signals, start) }
   }
@@ -456,6 +468,10 @@ pub fn Caller.hold(edit self) {
 }
 
 fn Caller.extend_hold(edit self) {
+  claim @plan.next == max(old @plan.next, first_minute(@last_tick, true))
+  claim keeps_starts(old @plan, @plan, @list) and adds_only_listed(old @plan, @plan, @list)
+  claim keeps_boxes(old @plan, @plan)
+
   earliest = minute_of(@last_tick + least_notice) + 1
   if earliest <= @plan.next { return }
   @plan.hold_until(earliest)

@@ -19,8 +19,43 @@ pub type Ledger {
   pub readonly last_struck: Map<Text, Start> = Map(),
 }
   claim every bib, start in @last_struck { start.runner.bib == bib }
+  claim every method except [strike_out] { keeps_records(old self, self) }
 
 pub Ledger is Json
+
+// There's such a start, and it isn't struck out.
+pub spec fn is_counted(id: StartId, booked: [Start], known: Ledger) -> Bool {
+  not known.struck.has(id) and (has_id(booked, id) or has_id(known.unbooked, id))
+}
+
+spec fn has_id(starts: [Start], id: StartId) -> Bool {
+  any start in starts { start.runner.bib == id.bib and start.minute == id.minute }
+}
+
+// Nothing has been forgotten or newly struck out.
+pub spec fn keeps_records(before: Ledger, after: Ledger) -> Bool {
+  (every id in after.struck { before.struck.has(id) })
+    and every start in before.unbooked { has_id(after.unbooked, id_of(start)) }
+}
+
+// The standing shows that start or a later one of its runner's, and not as absent.
+pub spec fn covers(shown: Standing, id: StartId) -> Bool {
+  shown.start.runner.bib == id.bib
+    and shown.start.minute >= id.minute
+    and shown.status is not :absent
+}
+
+// Whoever has a start that isn't struck out is listed, and not as absent. Nobody is there twice.
+pub spec fn lists_each_once(listed: [Standing], booked: [Start], known: Ledger) -> Bool {
+  (every id: StartId {
+    if is_counted(id, booked, known) {
+      any shown in listed { covers(shown, id) }
+    }
+  })
+    and every i, a in listed {
+      every j, b in listed { i == j or a.start.runner.bib != b.start.runner.bib }
+    }
+}
 
 pub fn Ledger.new() -> Ledger { Ledger {} }
 
@@ -48,6 +83,24 @@ pub fn Ledger.correct_names(edit self, list: StartList) {
 
 // `booked` has the schedule's starts, and `next` is the first minute that's still to come.
 pub fn Ledger.standing(self, bib: Str, booked: [Start], next: Int) -> Standing? {
+  claim every id: StartId {
+    if id.bib == bib and is_counted(id, booked, self) {
+      result is some(shown) and covers(shown, id)
+    }
+  }
+
+  claim if result is some(shown) {
+    shown.start.runner.bib == bib
+      and if shown.status is :absent {
+        @last_struck.get(bib) == shown.start
+      } else {
+        is_counted(id_of(shown.start), booked, self)
+          and (shown.status is :waiting) == (shown.start.minute >= next)
+          and (shown.status is :started)
+            == (shown.start.minute < next and @confirmed.has(id_of(shown.start)))
+      }
+  }
+
   start = @latest(bib, booked)
     else return Standing { start: try @last_struck.get(bib), status: :absent }
 
@@ -57,13 +110,39 @@ pub fn Ledger.standing(self, bib: Str, booked: [Start], next: Int) -> Standing? 
 
 // Returns the standing of everyone who has one.
 pub fn Ledger.standings(self, booked: [Start], next: Int) -> List<Standing> {
+  claim lists_each_once(result, booked, self)
+
   var bibs = Set.of(@last_struck.keys())
   for start in booked { bibs.add(start.runner.bib) }
   for start in @unbooked { bibs.add(start.runner.bib) }
-  bibs.keys().filter_map(bib => @standing(bib, booked, next))
+  prove every id: StartId {
+    if is_counted(id, booked, self) { bibs.has(id.bib) }
+  }
+
+  var listed = List<Standing>()
+  for bib in bibs {
+    invariant every shown in listed { not _rest.has(shown.start.runner.bib) }
+    invariant every id: StartId {
+      if is_counted(id, booked, self) {
+        _rest.has(id.bib) or any shown in listed { covers(shown, id) }
+      }
+    }
+
+    if @standing(bib, booked, next) is some(shown) { listed.push(shown) }
+  }
+
+  listed
 }
 
 fn Ledger.latest(self, bib: Str, booked: [Start]) -> Start? {
+  claim if result is some(found) {
+    @counts_for(bib, found) and (booked.has(found) or @unbooked.has(found))
+  }
+
+  claim every start in booked + @unbooked {
+    if @counts_for(bib, start) { result is some(found) and found.minute >= start.minute }
+  }
+
   var latest: Start? = none
   for start in @counted(bib, booked) + @counted(bib, @unbooked) {
     if latest is some(other) and other.minute > start.minute { continue }

@@ -1,6 +1,6 @@
 // The terms in which the caller's claims state the rules of the start. None of this runs.
 import ./entries { is_booked, is_listed }
-import ./ledger { Ledger }
+import ./ledger { Ledger, StartId, is_counted }
 import ./schedule { Runner, Schedule, Start, has_room, has_start, is_same_entry, is_set_aside }
 import ./start_list { StartList }
 
@@ -92,4 +92,9 @@ spec fn is_on_its_row(start: Start, plan: Schedule, list: StartList) -> Bool {
     and start.runner.listed is some(listed)
     and start.minute == listed + plan.delay
     and start.minute >= plan.next
+}
+
+// The start has passed and isn't struck out, so its runner may be in the forest.
+pub spec fn may_have_left(id: StartId, plan: Schedule, known: Ledger) -> Bool {
+  id.minute < plan.next and is_counted(id, plan.starts, known)
 }

@@ -23,6 +23,14 @@ pub State is Json { is_saved = true }
 // An older state has only the bibs of those who were flagged. They may be in the forest, so they
 // count even if the list can't say when they were due.
 pub fn State.full_ledger(self, list: StartList) -> Ledger {
+  claim if @ledger is some(kept) {
+    identical(result, kept)
+  } else {
+    result.struck.is_empty() and result.confirmed.is_empty() and every bib in @flagged {
+      any start in result.unbooked { start.runner.bib == bib }
+    }
+  }
+
   if @ledger is some(kept) { return kept }
   var recalled = Ledger()
   for bib in @flagged { recalled.add(flagged_start(bib, @plan, list)) }
