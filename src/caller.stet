@@ -1,15 +1,15 @@
 // The caller's decisions. It's told the time and what has happened, and uses no ports.
 import ./countdown { Beep, Countdown, is_on_the_minute }
 import ./entries { Unbooked }
-import ./ledger { Ledger, Standing, StartId, id_of, keeps_records }
+import ./ledger { Ledger, Standing, StartId, id_of, is_counted, keeps_records }
 import ./promises {
-  adds_only_listed, books_the_list, first_minute, flags_none_early, flags_the_passed, keeps_boxes,
-  keeps_starts, may_have_left,
+  adds_only_listed, books_the_list, first_minute, flags_none_early, flags_the_passed, is_kept,
+  keeps_boxes, keeps_starts, may_have_left,
 }
 import ./protocol { Frame, Name }
 import ./race_day { RaceDay, minute_of, unknown_minute }
 import ./saved
-import ./schedule { Minute, Rules, Schedule, Start }
+import ./schedule { Minute, Rules, Schedule, Start, has_start, is_set_aside }
 import ./signals { Answer, Awaited, BeeperId, Outcome, Signal }
 import ./start_list { StartList }
 
@@ -46,6 +46,9 @@ pub type Caller {
   // official strikes it out.
   claim every pub method except [mark_absent] { keeps_starts(old @plan, @plan, @list) }
   claim every pub method { @plan.rules == old @plan.rules }
+  claim every method except [mark_absent] {
+    every bib, row in @plan.set_aside { (old @plan.set_aside).get(bib) == row }
+  }
 
   // During a hold nobody starts or moves forward, and nothing else delays anyone.
   claim every pub method {
@@ -99,6 +102,22 @@ pub type Caller {
   }
   claim every method except [mark_absent] { keeps_records(old @ledger, @ledger) }
 
+  // A flagged time counts as a start.
+  claim every method except [mark_absent, mark_left, excuse_past_time] {
+    every bib in @flagged {
+      (old @flagged).has(bib) or any start in @ledger.unbooked { @ledger.counts_for(bib, start) }
+    }
+  }
+
+  // A start is confirmed only along with a row that says it was given, or that the runner left.
+  claim every method {
+    every id in @ledger.confirmed {
+      (old @ledger.confirmed).has(id) or any signal in @news.signals {
+        id_of(signal.start) == id and signal.outcome is :given | :left
+      }
+    }
+  }
+
 // The beep's time has been seen to pass, or its minute has been started.
 spec fn is_spent(caller: Caller, beep: Beep) -> Bool {
   beep.due <= caller.beeps.passed or beep.minute < caller.plan.next
@@ -119,6 +138,14 @@ spec fn is_reported(signals: [Signal], start: Start) -> Bool {
 
 spec fn gives_none(signals: [Signal], from: Int) -> Bool {
   every i, signal in signals { i < from or signal.outcome is not :given }
+}
+
+spec fn has_only_replied(before: Caller, after: Caller) -> Bool {
+  identical(after.plan, before.plan)
+    and identical(after.ledger, before.ledger)
+    and identical(after.flagged, before.flagged)
+    and after.news.signals == before.news.signals
+    and after.news.notices.size == before.news.notices.size + 1
 }
 
 pub fn Caller.new(take day: RaceDay, rules: Rules, take list: StartList, now: Duration) -> Caller {
@@ -308,6 +335,9 @@ fn Caller.advance(edit self, now: Duration, beep: Beep?, beepers: [BeeperId]) {
     if old @plan.next <= start.minute < @plan.next { is_accounted_for(self, start) }
   }
 
+  claim @awaited == old @awaited
+    or (@awaited is some(sent) and beep?.minute == sent.minute and sent.minute == minute_of(now))
+
   minute = minute_of(now)
   if minute < @plan.next { return }
 
@@ -397,6 +427,7 @@ fn Caller.follow_list(edit self) {
   claim books_the_list(@plan, @list) and @awaited == old @awaited
   claim flags_the_passed(@plan, @list, @flagged, @ledger)
   claim keeps_starts(old @plan, @plan, @list) and adds_only_listed(old @plan, @plan, @list)
+  claim every _, row in @list { is_set_aside(@plan, row) == is_set_aside(old @plan, row) }
 
   @clear_old_flags()
   @ledger.correct_names(@list)
@@ -564,6 +595,28 @@ fn Caller.describe_place(self, minute: Minute) -> Text {
 
 // Strikes out the start that the runner's standing comes from.
 pub fn Caller.mark_absent(edit self, bib: Str) {
+  // Nobody else is moved or set aside, and every passed start keeps its place in the schedule.
+  claim @plan.delay == old @plan.delay and every was in old @plan.starts {
+    if was.minute < @plan.next or (was.runner.bib != bib and is_kept(was, old @plan, @list)) {
+      has_start(@plan.starts, was.runner, was.minute)
+    }
+  }
+
+  claim every other, _ in @plan.set_aside { other == bib or (old @plan.set_aside).has(other) }
+
+  // The start that was shown is struck out, and no other.
+  claim if (old self).standing(bib) is some(shown) and shown.status is not :absent {
+    @news.signals.has(Signal { start: shown.start, outcome: :absent })
+      and @plan.upcoming(bib) is none
+      and every id: StartId {
+        if id != id_of(shown.start) and may_have_left(id, old @plan, old @ledger) {
+          may_have_left(id, @plan, @ledger)
+        }
+      }
+  } else {
+    has_only_replied(old self, self)
+  }
+
   shown = @standing(bib) else return @tell_standing(bib)
   if shown.status is :absent { return @refuse(bib, "every start is already struck out") }
 
@@ -579,6 +632,17 @@ pub fn Caller.mark_absent(edit self, bib: Str) {
 // Records that the runner set off at the time shown. It books nothing, since an absent runner's
 // minute may have gone to someone else.
 pub fn Caller.mark_left(edit self, bib: Str) {
+  claim identical(@plan, old @plan)
+  claim if (old self).standing(bib) is some(shown)
+      and (shown.status is :unsure
+        or (shown.status is :absent and shown.start.minute * 60_000_000 <= @last_tick.micros())) {
+    @news.signals == old @news.signals + [Signal { start: shown.start, outcome: :left }]
+      and is_counted(id_of(shown.start), @plan.starts, @ledger)
+      and @ledger.confirmed.has(id_of(shown.start))
+  } else {
+    has_only_replied(old self, self)
+  }
+
   Standing { start, status } = @standing(bib) else return @tell_standing(bib)
   if status is :started { return @refuse(bib, "that's already confirmed") }
 
@@ -610,7 +674,11 @@ pub fn Caller.standing(self, bib: Str) -> Standing? {
   @ledger.standing(bib, @plan.starts, @plan.next)
 }
 
-pub fn Caller.tell_standing(edit self, bib: Str) { @tell(@describe_standing(bib)) }
+pub fn Caller.tell_standing(edit self, bib: Str) {
+  claim has_only_replied(old self, self)
+
+  @tell(@describe_standing(bib))
+}
 
 fn Caller.describe_standing(self, bib: Str) -> Text {
   Standing { start, status } = @standing(bib) else {

@@ -56,12 +56,20 @@ pub fn apply(edit plan: Schedule, list: StartList) -> List<Unbooked> {
       or (start.minute >= plan.next
         and start.runner.listed is some(listed)
         and start.minute == listed + plan.delay
-        and is_listed(start.runner, list))
+        and is_listed(start.runner, list)
+        and not is_set_aside(plan, start.runner))
   }
 
   // Nobody is left to be called for a row that has changed or gone.
   claim every start in plan.starts {
     start.minute < plan.next + plan.rules.boxes or is_listed(start.runner, list)
+  }
+
+  // A row stays set aside until its course or time changes.
+  claim every _, row in list { is_set_aside(plan, row) == is_set_aside(old plan, row) }
+  claim every bib, was in old plan.set_aside {
+    plan.set_aside.has(bib)
+      == if list.get(bib) is some(row) { is_same_entry(row, was) } else { true }
   }
 
   plan.withdraw(outdated_bibs(plan, list))

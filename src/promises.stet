@@ -62,10 +62,14 @@ spec fn delayed(before: Schedule, after: Schedule, minute: Int) -> Int {
 // move it, and that moves everyone alike.
 pub spec fn keeps_starts(before: Schedule, after: Schedule, list: StartList) -> Bool {
   every was in before.starts {
-    if was.minute < before.next + before.rules.boxes or is_listed(was.runner, list) {
+    if is_kept(was, before, list) {
       has_start(after.starts, was.runner, delayed(before, after, was.minute))
     }
   }
+}
+
+pub spec fn is_kept(start: Start, plan: Schedule, list: StartList) -> Bool {
+  start.minute < plan.next + plan.rules.boxes or is_listed(start.runner, list)
 }
 
 // Each start that was to come is still to come, and is in the same box or still behind the boxes.
@@ -92,6 +96,7 @@ spec fn is_on_its_row(start: Start, plan: Schedule, list: StartList) -> Bool {
     and start.runner.listed is some(listed)
     and start.minute == listed + plan.delay
     and start.minute >= plan.next
+    and not is_set_aside(plan, start.runner)
 }
 
 // The start has passed and isn't struck out, so its runner may be in the forest.

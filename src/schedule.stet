@@ -48,6 +48,7 @@ pub type Schedule {
       if i != j and a.minute >= @next and b.minute >= @next { a.runner.bib != b.runner.bib }
     }
   }
+  claim every bib, row in @set_aside { row.bib == bib }
   // Whoever has been called keeps their minute and their course, unless it's held or struck out.
   claim every method except [postpone_to, hold_until, strike_out] { keeps_called(old self, self) }
   claim every method except [postpone_to, hold_until] { @delay == old @delay }
