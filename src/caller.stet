@@ -196,7 +196,11 @@ pub fn Caller.restore(
     }
   }
 
-  // Whoever may have left still counts.
+  // Whoever may have left still counts, and nobody is newly confirmed.
+  claim every id in result.ledger.confirmed {
+    old state.ledger is some(kept) and kept.confirmed.has(id)
+  }
+
   claim keeps_records((old state).full_ledger(old list), result.ledger)
 
   ledger = state.full_ledger(list)
@@ -227,6 +231,7 @@ pub fn Caller.restore(
 }
 
 fn Caller.report_downtime(edit self) {
+  claim identical(@ledger, old @ledger)
   claim @plan.next == max(old @plan.next, first_minute(@last_tick, false))
   claim every start in old @plan.starts {
     if old @plan.next <= start.minute < @plan.next { is_reported(@news.signals, start) }
@@ -397,6 +402,7 @@ fn Caller.settle(edit self, outcome: Outcome) {
 fn Caller.report(edit self, starts: [Start], outcome: Outcome) {
   claim @news.signals == old @news.signals + starts.map(start => Signal { start, outcome })
   claim every start in starts { is_reported(@news.signals, start) }
+  claim outcome is :given or identical(@ledger, old @ledger)
 
   @news.signals.append(signals.all_with(starts, outcome))
   @news.has_changed = true
@@ -428,6 +434,7 @@ fn Caller.follow_list(edit self) {
   claim flags_the_passed(@plan, @list, @flagged, @ledger)
   claim keeps_starts(old @plan, @plan, @list) and adds_only_listed(old @plan, @plan, @list)
   claim every _, row in @list { is_set_aside(@plan, row) == is_set_aside(old @plan, row) }
+  claim identical(@ledger.confirmed, old @ledger.confirmed)
 
   @clear_old_flags()
   @ledger.correct_names(@list)
@@ -603,6 +610,9 @@ pub fn Caller.mark_absent(edit self, bib: Str) {
   }
 
   claim every other, _ in @plan.set_aside { other == bib or (old @plan.set_aside).has(other) }
+
+  // Nothing is struck out ahead of time, which would hide a latecomer who is given that minute.
+  claim every id in @ledger.struck { (old @ledger.struck).has(id) or id.minute < @plan.next }
 
   // The start that was shown is struck out, and no other.
   claim if (old self).standing(bib) is some(shown) and shown.status is not :absent {
