@@ -2,6 +2,7 @@
 
 ## Open questions
 - **Does `absent` set aside a row that had already changed?** Taken as yes. If a runner is in a box for 10:00 and their row now says 10:30, then after `absent` that row waits for another change, or for `late`. The alternative is to book 10:30 at once.
+- **Is an absent runner's row flagged if it's changed to a past time?** Taken as no, if a start of theirs had passed when it was struck out, so they stay absent. The alternative is to flag it, which makes them unsure.
 - **When did a runner start whom an older state folder has flagged?** It kept only their bib. The first restart takes the rest from their row, with the delay so far. Until then, or if the row no longer fits the flag, they're unsure with a blank name, course and time, and come first in `starts`. The alternative is to leave out someone who may be in the forest.
 
 ## Rules that must always hold

@@ -1,6 +1,6 @@
 # Forest Start Line Caller
 
-Drives the clocks, name boards and beeps of an orienteering start. One caller follows a changing start list, and boards and beepers connect to it. It fits latecomers into vacant minutes, obeys a hold, carries on after a stall or a restart, and reports which start signals were really given.
+Drives the clocks, name boards and beeps of an orienteering start. One caller follows a changing start list, and boards and beepers connect to it. It fits latecomers into vacant minutes, obeys a hold, carries on after a stall or a restart, and reports which start signals were really given, and who really started.
 
 ## Running it
 
@@ -27,16 +27,28 @@ Save the list at any time to change it. The official types these at the caller:
 | Command | What it does |
 |-|-|
 | `late 4` | Gives bib 4 the first vacant minute on their course that hasn't been called |
+| `late 4 10:06` | Gives them exactly that minute on the clock, if it's vacant and at least 10 s away. After midnight, write 24:06 |
+| `absent 4` | Strikes out their latest start. If it's still to come, its minute becomes vacant |
+| `left 4` | Confirms that an unsure or absent runner set off at the time shown |
+| `where 4` | Shows their standing, as in `bib 4: unsure, 10:04` |
 | `hold`, `resume` | Stops the start, and lets it go on with everyone equally delayed |
 | `status` | Shows the clock, the delay and the connected devices |
 | `quit` | Stops, as Ctrl-C does. The same command line carries on from `--state` |
 
-The report is CSV on standard output. `UNCONFIRMED` means that the beep may or may not have sounded.
+The report is CSV on standard output. `UNCONFIRMED` means that the beep may or may not have sounded. `ABSENT` and `LEFT` record the official's commands.
 
     start,status,bib,name,course,reason
     10:00,given,1,Ann Berg,BLUE,
     10:04,UNCONFIRMED,4,Di Strand,BLUE,the beeper didn't answer
+    10:04,LEFT,4,Di Strand,BLUE,
     10:06,MISSED,3,Cy Holm,BLUE,the caller was stalled
+
+For the results team, `tmp/main starts --state race` prints each runner's standing as it was last saved, whether or not the caller is running. That's `waiting`, `started`, `unsure` or `absent`, and NOTES.md has the rules. An unsure runner may be in the forest.
+
+    bib,name,course,start,status
+    1,Ann Berg,BLUE,10:00,started
+    4,Di Strand,BLUE,10:04,started
+    3,Cy Holm,BLUE,10:06,unsure
 
 The exit code is 2 if a command can't run, and 3 if the report or the last save couldn't be written.
 
@@ -47,9 +59,9 @@ These hold of the caller's decisions, whatever times, lists, commands and answer
 **The schedule.** Reading the list's file, which decides what counts as the same course, is only tested.
 
 - Runners on the same course are scheduled at least the interval apart, and nobody waits for two starts. For a saved schedule, both rules are checked at run time, when it's read.
-- Every row with a time has a start, unless that minute has passed or isn't vacant, or the runner is in a box for another start. Apart from latecomers, a new start is at its listed time plus the delay.
-- A listed runner with no start to come is always fitted in by `late`, at the earliest vacant minute behind the boxes. That moves nobody.
-- Whoever has been called, or whose row is unchanged, keeps their start and their course. Only a hold delays them. A start never takes its name from a row with another course or time.
+- Every row with a time has a start, unless that minute has passed or isn't vacant, the runner is in a box for another start, or `absent` has set the row aside. Apart from latecomers, a new start is at its listed time plus the delay, and is never for a row that's set aside.
+- A listed runner with no start to come is always fitted in by `late`, at the earliest vacant minute behind the boxes. With a time, they get exactly that minute, if it's vacant, still to come and at least 10 s away, and there's no hold. Neither moves anyone.
+- Whoever has been called, or whose row is unchanged, keeps their start and their course, unless they themselves are marked absent. Only a hold delays them. A start never takes its name from a row with another course or time.
 - A hold delays all waiting runners equally, keeps each in their box or behind the boxes, and chooses no beep. It lasts until `resume`, even when the caller carries on from a saved state. A row that's first booked during a hold may still go straight into a box.
 
 **The beeps.** That the short ones come, and that an order reaches the beeper, are only tested.
@@ -64,9 +76,18 @@ Nothing can cover a delay after that last reading, such as a freeze in that very
 **The report.** The text of its rows, the choice between `MISSED` and `UNCONFIRMED`, and that no start is reported twice without a crash, are only tested.
 
 - Every start that falls due is passed on for the report, at the latest when the caller sees that 3 s have passed. So is each one that a saved state left unanswered, or that fell due while the caller wasn't running.
-- A runner whose listed time passes, and who has no start at all, is flagged, even if they were flagged for an earlier time.
+- A runner whose listed time passes, and who has no start at all, is flagged, even if they were flagged for an earlier time. For a runner who has been marked absent or as having left, that's only tested.
 - A start counts as given only if a beeper that was connected at the time says that it played that minute's long beep, and one such answer in time is enough. The beeper says so only after it has written the bell to its terminal.
 - Rows that pile up behind a slow output are all kept, and a state is saved only after the attempt to write the rows that came with it. The task that writes them never waits for a save or for the official's terminal. Writing and syncing them is only tested.
+
+**The standings.** These are about what the caller knows, or last saved. That a given beep makes its runners `started`, that a struck-out start stops counting, which start an absent runner is shown with, and the order, text and clock of `starts` are only tested.
+
+- A passed or flagged start goes on counting, through any change of list and any restart, until `absent` is typed while it's the one shown.
+- Everyone with a start that counts is in `starts` exactly once, with their latest such time, and never as absent. Nor is anyone left out whom an older state folder had flagged.
+- A runner is `started` only if a `given` or `LEFT` row was passed on for that very start.
+- After `absent` strikes out a start, its runner has none to come. Every passed start keeps its place in the schedule.
+- `left` is taken just for an unsure runner, or an absent one whose time has passed, and never changes the schedule.
+- `where`, and a refused `absent` or `left`, reply without changing the schedule, the standings or the report.
 
 **The boards.** A board is sent only the present frame of its own box, which names exactly the runners in that box. That a frame is sent when it changes, its times, and how it's drawn are only tested.
 
@@ -74,6 +95,6 @@ Nothing can cover a delay after that last reading, such as a freeze in that very
 
 Besides what's named above: the JSON on the wire and on disk, converting between clock times and the race's minutes, that each change is saved, and the replies to the official.
 
-- Generated races compare the caller with a plain model after every step, for 1 to 4 boxes and intervals of 1 to 4 minutes. They have list changes, holds, stalls, clocks that go back, crashes, failing disks, and beepers that skip, answer late or say nothing. At the end the report is checked against the bells that rang.
+- Generated races compare the caller with a plain model after every step, for 1 to 4 boxes and intervals of 1 to 4 minutes. They have list changes, the official's commands, stalls, clocks that go back, crashes, failing disks, and beepers that skip, answer late or say nothing. At the end the report is checked against the bells that rang.
 - The whole program runs on simulated machines, with failing disks, power cuts, freezes and a broken network.
 - Real processes are frozen across a start, and one race has 10,000 runners. The scripts need Python 3 and strace.
