@@ -1,9 +1,8 @@
 # Notes
 
 ## Open questions
-- **Does `absent` set aside a row that had already changed?** Taken as yes. If a runner is in a box for 10:00 and their row now says 10:30, then after `absent` that row waits for another change, or for `late`. The alternative is to book 10:30 at once.
-- **Is an absent runner's row flagged if it's changed to a past time?** Taken as no, if a start of theirs had passed when it was struck out, so they stay absent. The alternative is to flag it, which makes them unsure.
-- **When did a runner start whom an older state folder has flagged?** It kept only their bib. The first restart takes the rest from their row, with the delay so far. Until then, or if the row no longer fits the flag, they're unsure with a blank name, course and time, and come first in `starts`. The alternative is to leave out someone who may be in the forest.
+- **Is a row booked if a swap clears its clash?** Taken as yes, at once, as after `absent`. That runner had no start, so nobody is moved, but it can stop the two from swapping back. The alternative is to refuse such a swap.
+- **Does a swap outlast a row that goes and comes back unchanged?** Taken as no, as for a latecomer. Unless they've been called, that runner loses the swapped start, and their row then asks for its listed time. The other runner keeps theirs.
 
 ## Rules that must always hold
 1. A missed beep is never played late.
@@ -15,6 +14,7 @@
 7. A display that connects is shown the present, and none of what it missed.
 8. Anyone who may be in the forest is in `starts` exactly once, and never as absent: a passed start counts until the official strikes out that very start, through any change of list and any restart.
 9. None of `absent`, `left`, `late` and `where` moves anyone else.
+10. A swap moves both runners or neither, even across a restart, and never moves anyone else.
 
 ## Other rules
 The start list
@@ -40,15 +40,25 @@ The official
 - A reply comes after its change is saved, or after a warning that it wasn't. The report is written first, then the state, and then the replies. One that hangs delays those after it, but not the commands, the beeps or the boards.
 - The start goes on while saves fail, and a restart knows only what was saved. If `resume` wasn't, the start is held again, and those who have left since are waiting again.
 
+Swaps
+- `swap` gives each of two waiting runners the other's minute on the clock, into or out of a box. They keep their bib, name and course. It replies as `where` then would for each, in the order typed, and adds no report row.
+- Each start is then like a latecomer's. A hold delays it, it can be struck out or swapped again, and a new course or time in its row replaces it until it's called. The other runner keeps theirs.
+- It's refused during a hold, or if the same bib is given twice. It's also refused if either runner isn't waiting, starts in less than 10 s, or is in a box for a row that has since gone or changed its course or time.
+- Rule 2 outranks it, so it's refused if either would be too close to another start on their own course, even a passed one. A refusal says why, and changes nothing.
+- The words have to split into waiting runners' bibs in just one way. A split counts even if that swap would be refused, or it gives the same bib twice. Spaces within a bib are typed as in the list.
+- Two runners who share a minute can swap, which changes nothing.
+
 Standings
 - A runner's standing comes from their latest start that isn't struck out, and a listed time that was flagged counts as one. They're `waiting` if it's to come, `started` if its beep was given or the official confirmed it, and otherwise `unsure`. If all are struck out they're `absent`, and the last to be struck out is shown.
 - `absent` strikes out the start that's shown. If it's to come, the runner leaves the boards and gets no beep, the minute is vacant, and a row that clashed with it is booked. A passed start still keeps others at their distance.
 - A start that's struck out keeps its time through a hold, and a beeper's answer doesn't bring it back.
-- After `absent`, the runner's row isn't booked or flagged until its course or time changes, even if it goes and comes back. `late` still takes them.
+- `absent` sets aside the runner's row as it then reads, even if it had already changed. It isn't booked or flagged until its course or time changes, even if it goes and comes back. `late` still takes them.
+- A runner whose passed start was struck out stays absent if their row changes to a past time.
 - A row that's changed back to how it read for a start that has passed isn't booked again, even if that start was then struck out.
 - `left` confirms that an unsure or absent runner set off at the time shown, which must have passed. It books nothing, so it keeps nobody at a distance.
 - `absent` and `left` reply as `where` then would, and add an `ABSENT` or `LEFT` row to the report. All three work during a hold, and after the row has gone. A command that can't apply says why, and changes nothing.
 - `starts` shows what was last saved, in its own machine's time zone. A start whose time has since passed is unsure, unless the start is held. So are the passed starts in an older state folder.
+- A runner whom an older state folder has flagged is listed as unsure. The first restart takes their name, course and time from their row, with the delay so far. Until then, or if the row no longer fits the flag, those are blank, and the runner comes first in `starts`.
 
 Signals and devices
 - A minute in which nobody starts is silent. Only the long beep is reported, and a missed short one is just dropped.
