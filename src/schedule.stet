@@ -49,8 +49,11 @@ pub type Schedule {
     }
   }
   claim every bib, row in @set_aside { row.bib == bib }
-  // Whoever has been called keeps their minute and their course, unless it's held or struck out.
-  claim every method except [postpone_to, hold_until, strike_out] { keeps_called(old self, self) }
+  // Whoever has been called keeps their minute and their course, unless it's held, struck out or
+  // swapped.
+  claim every method except [postpone_to, hold_until, strike_out, swap] {
+    keeps_called(old self, self)
+  }
   claim every method except [postpone_to, hold_until] { @delay == old @delay }
   claim every method { @rules == old @rules }
 
@@ -105,7 +108,17 @@ pub fn Schedule.upcoming(self, bib: Str) -> Minute? {
   claim (result is none)
     == every start in @starts { start.minute < @next or start.runner.bib != bib }
 
-  @starts.first_where(start => start.minute >= @next and start.runner.bib == bib)?.minute
+  @waiting_start(bib)?.minute
+}
+
+pub fn Schedule.waiting_start(self, bib: Str) -> Start? {
+  claim every start in @starts {
+    (result == start) == (start.minute >= @next and start.runner.bib == bib)
+  }
+
+  claim if result is some(start) { @starts.has(start) }
+
+  @starts.first_where(start => start.minute >= @next and start.runner.bib == bib)
 }
 
 pub spec fn has_room(starts: [Start], interval: Int, course: Str, minute: Int) -> Bool {
@@ -119,9 +132,11 @@ pub spec fn has_room(starts: [Start], interval: Int, course: Str, minute: Int) -
 fn Schedule.is_vacant(self, course: Str, minute: Minute) -> Bool {
   claim result == has_room(@starts, @rules.interval, course, minute)
 
-  not @starts.any(start => {
-    (start.minute - minute).abs() < @rules.interval and start.runner.course == course
-  })
+  not @starts.any(start => @is_too_close(start, course, minute))
+}
+
+fn Schedule.is_too_close(self, start: Start, course: Str, minute: Minute) -> Bool {
+  (start.minute - minute).abs() < @rules.interval and start.runner.course == course
 }
 
 pub type Refusal = already_waiting(Minute) | passed | too_close
@@ -175,6 +190,52 @@ pub fn Schedule.fit(edit self, runner: Runner) -> Minute {
   while not @is_vacant(runner.course, minute) { minute += 1 }
   @starts.push(Start { runner, minute })
   minute
+}
+
+// Each would be at least the interval from every start on their course, apart from these two.
+pub spec fn has_room_to_swap(plan: Schedule, one: Start, other: Start) -> Bool {
+  every start in plan.starts {
+    if start != one and start != other {
+      has_room([start], plan.rules.interval, one.runner.course, other.minute)
+        and has_room([start], plan.rules.interval, other.runner.course, one.minute)
+    }
+  }
+}
+
+pub data TooClose { wanted: Start }
+
+// Gives each of two waiting runners the other's minute.
+pub fn Schedule.swap(edit self, one: Start, other: Start) {
+  proved require @starts.has(one) and one.minute >= @next
+  proved require @starts.has(other) and other.minute >= @next
+  claim succeeds == has_room_to_swap(old self, one, other)
+  claim identical(self, Schedule { ..old self, starts: @starts })
+
+  // Both move or neither does, and nobody else.
+  claim if fails { @starts == old @starts }
+  claim if succeeds {
+    @starts.size == old @starts.size and every i, was in old @starts {
+      @starts[i].runner == was.runner
+        and @starts[i].minute
+          == if was == one { other.minute } else if was == other { one.minute } else { was.minute }
+    }
+  }
+
+  for wanted in [Start { ..one, minute: other.minute }, Start { ..other, minute: one.minute }] {
+    if @starts.any(start => {
+      @is_too_close(start, wanted.runner.course, wanted.minute) and start != one and start != other
+    }) {
+      fail TooClose { wanted }
+    }
+  }
+
+  for edit start in @starts {
+    if start == one {
+      start.minute = other.minute
+    } else if start == other {
+      start.minute = one.minute
+    }
+  }
 }
 
 // Moves the runners forward until `next` is the minute at the line, and returns the starts that

@@ -64,3 +64,33 @@ test "a hold costs nothing until someone is due to be called" {
   plan.hold_until(19)
   expect times(plan) == "a@22"
 }
+
+fn Schedule.swap_bibs(edit self, first: Str, second: Str) {
+  one = @waiting_start(first) else panic("the first is waiting")
+  other = @waiting_start(second) else panic("the second is waiting")
+  @swap(one, other)
+}
+
+test "two runners on one course trade minutes, even from a box" {
+  var plan = blue_at([10, 12, 14])
+  plan.swap_bibs("c", "a")
+  expect times(plan) == "a@14 b@12 c@10"
+}
+
+test "a swap across courses needs room on both, but not from the minutes that it gives up" {
+  (first, second) = each(("a", "x"), ("x", "a"))
+  var plan = blue_at([12, 15])
+  expect plan.book(runner("x", "red"), 14) is none and plan.book(runner("y", "green"), 13) is none
+  expect plan.swap_bibs(first, second) fails TooClose { wanted: Start { minute: 14, .. } }
+  expect times(plan) == "a@12 b@15 x@14 y@13"
+
+  plan.swap_bibs("a", "y")
+  expect times(plan) == "a@13 b@15 x@14 y@12"
+}
+
+test "a swap keeps the interval from a start that has passed, even the runner's own" {
+  var plan = blue_at([10])
+  _ = plan.advance_to(11)
+  expect plan.fit(runner("a", "blue")) == 14 and plan.book(runner("x", "red"), 11) is none
+  expect plan.swap_bibs("a", "x") fails TooClose { .. }
+}
