@@ -4,7 +4,7 @@ import ./entries { Unbooked }
 import ./ledger { Ledger, Standing, StartId, id_of, is_counted, keeps_records }
 import ./promises {
   adds_only_listed, books_the_list, first_minute, flags_none_early, flags_the_passed, is_kept,
-  keeps_boxes, keeps_starts, may_have_left,
+  keeps_boxes, keeps_starts, may_have_left, may_swap, moves_only,
 }
 import ./protocol { Frame, Name }
 import ./race_day { RaceDay, minute_of, unknown_minute }
@@ -33,18 +33,18 @@ pub type Caller {
   warnings: Set<Text> = Set(),  // what's still wrong with the list, so that it's said only once
   news: News = News {},
 }
-  // The schedule keeps up with the start list, and has nothing else but latecomers.
+  // The schedule keeps up with the start list, and has nothing else but latecomers and swaps.
   claim every pub method {
     if books_the_list(old @plan, old @list) { books_the_list(@plan, @list) }
   }
-  claim every pub method except [fit_latecomer, fit_latecomer_at] {
+  claim every pub method except [fit_latecomer, fit_latecomer_at, swap] {
     adds_only_listed(old @plan, @plan, @list)
   }
   claim every pub method except [change_list] { identical(@list, old @list) }
 
   // Nobody loses their start, unless their row changes or goes before they're called, or the
-  // official strikes it out.
-  claim every pub method except [mark_absent] { keeps_starts(old @plan, @plan, @list) }
+  // official strikes it out or swaps it.
+  claim every pub method except [mark_absent, swap] { keeps_starts(old @plan, @plan, @list) }
   claim every pub method { @plan.rules == old @plan.rules }
   claim every method except [mark_absent] {
     every bib, row in @plan.set_aside { (old @plan.set_aside).get(bib) == row }
@@ -599,6 +599,56 @@ fn Caller.describe_place(self, minute: Minute) -> Text {
     "called at {@day.show_minute(minute - @plan.rules.boxes)}, to start at {time}"
   }
 }
+
+// Gives each of two waiting runners the other's minute, even if it's in a box.
+pub fn Caller.swap(edit self, first: Str, second: Str) {
+  // Just when the rules allow it, both move and nobody else does. Otherwise nothing changes.
+  claim if not @is_held
+      and first != second
+      and (old @plan).waiting_start(first) is some(one)
+      and (old @plan).waiting_start(second) is some(other)
+      and may_swap(one, other, old @plan, @list, @last_tick) {
+    has_start(@plan.starts, one.runner, other.minute)
+      and has_start(@plan.starts, other.runner, one.minute)
+      and moves_only(one, other, old @plan, @plan, @list)
+      and @news.has_changed
+  } else {
+    has_only_replied(old self, self)
+  }
+
+  if @is_held { return @refuse_swap("the start is held") }
+  if first == second { return @refuse_swap("bib {first} is given twice") }
+  one = @start_to_swap(first) catch e { return @refuse_swap(e.reason) }
+  other = @start_to_swap(second) catch e { return @refuse_swap(e.reason) }
+  @plan.swap(one, other) catch e {
+    Start { runner, minute } = e.wanted
+    moved = "bib {runner.bib} at {@day.show_minute(minute)}"
+    return @refuse_swap("{moved} would be too close to another start on {runner.course}")
+  }
+
+  // A minute that's given up may make room for a row that clashed with it.
+  @follow_list()
+  @announce(@describe_standing(first))
+  @announce(@describe_standing(second))
+}
+
+data Unswappable { reason: Text }
+
+fn Caller.start_to_swap(self, bib: Str) -> Start {
+  start = @plan.waiting_start(bib) else fail Unswappable { reason: "bib {bib} isn't waiting" }
+  if start.minute * 1m < @last_tick + least_notice {
+    fail Unswappable { reason: "bib {bib} starts in less than 10 s" }
+  }
+
+  // Such a start lasts only because it has been called, and would be withdrawn behind the boxes.
+  if not entries.is_as_listed(start.runner, @list) {
+    fail Unswappable { reason: "bib {bib} is in a box for a row that has changed or gone" }
+  }
+
+  start
+}
+
+fn Caller.refuse_swap(edit self, reason: Str) { @tell("not swapped: {reason}") }
 
 // Strikes out the start that the runner's standing comes from.
 pub fn Caller.mark_absent(edit self, bib: Str) {

@@ -90,7 +90,7 @@ pub fn apply(edit plan: Schedule, list: StartList) -> List<Unbooked> {
   unbooked
 }
 
-fn is_as_listed(runner: Runner, list: StartList) -> Bool {
+pub fn is_as_listed(runner: Runner, list: StartList) -> Bool {
   claim result == is_listed(runner, list)
 
   list.get(runner.bib) is some(row) and row.course == runner.course and row.listed == runner.listed

@@ -1,7 +1,9 @@
 // The terms in which the caller's claims state the rules of the start. None of this runs.
 import ./entries { is_booked, is_listed }
 import ./ledger { Ledger, StartId, is_counted }
-import ./schedule { Runner, Schedule, Start, has_room, has_start, is_same_entry, is_set_aside }
+import ./schedule {
+  Runner, Schedule, Start, has_room, has_room_to_swap, has_start, is_same_entry, is_set_aside,
+}
 import ./start_list { StartList }
 
 // Every row with a time has been given a start, unless something stands in its way.
@@ -97,6 +99,41 @@ spec fn is_on_its_row(start: Start, plan: Schedule, list: StartList) -> Bool {
     and start.minute == listed + plan.delay
     and start.minute >= plan.next
     and not is_set_aside(plan, start.runner)
+}
+
+// Both starts are at least 10 s away and for rows as they now read, and the interval would be kept.
+pub spec fn may_swap(
+  one: Start,
+  other: Start,
+  plan: Schedule,
+  list: StartList,
+  now: Duration,
+) -> Bool {
+  min(one.minute, other.minute) * 60_000_000 - now.micros() >= 10_000_000
+    and is_listed(one.runner, list)
+    and is_listed(other.runner, list)
+    and has_room_to_swap(plan, one, other)
+}
+
+// Every start but these two is kept. Any other that's new is at its listed time plus the delay.
+pub spec fn moves_only(
+  one: Start,
+  other: Start,
+  before: Schedule,
+  after: Schedule,
+  list: StartList,
+) -> Bool {
+  (every was in before.starts {
+    if was != one and was != other and is_kept(was, before, list) {
+      has_start(after.starts, was.runner, was.minute)
+    }
+  })
+    and every start in after.starts {
+      has_start(before.starts, start.runner, start.minute)
+        or is_on_its_row(start, after, list)
+        or (is_same_entry(start.runner, one.runner) and start.minute == other.minute)
+        or (is_same_entry(start.runner, other.runner) and start.minute == one.minute)
+    }
 }
 
 // The start has passed and isn't struck out, so its runner may be in the forest.

@@ -135,6 +135,7 @@ fn StartLine.obey(edit self, line: Str) {
     :resume => @caller.resume()
     :late(bib) => @caller.fit_latecomer(bib)
     :late_at(bib, time) => @caller.fit_latecomer_at(bib, time)
+    :swap(first, second) => @caller.swap(first, second)
     :absent(bib) => @caller.mark_absent(bib)
     :left(bib) => @caller.mark_left(bib)
     :locate(bib) => @caller.tell_standing(bib)
