@@ -648,7 +648,7 @@ fn Caller.start_to_swap(self, bib: Str) -> Start {
   start
 }
 
-fn Caller.refuse_swap(edit self, reason: Str) { @tell("not swapped: {reason}") }
+pub fn Caller.refuse_swap(edit self, reason: Str) { @tell("not swapped: {reason}") }
 
 // Strikes out the start that the runner's standing comes from.
 pub fn Caller.mark_absent(edit self, bib: Str) {

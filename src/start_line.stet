@@ -135,13 +135,21 @@ fn StartLine.obey(edit self, line: Str) {
     :resume => @caller.resume()
     :late(bib) => @caller.fit_latecomer(bib)
     :late_at(bib, time) => @caller.fit_latecomer_at(bib, time)
-    :swap(first, second) => @caller.swap(first, second)
+    :swap(bibs) => @swap(bibs)
     :absent(bib) => @caller.mark_absent(bib)
     :left(bib) => @caller.mark_left(bib)
     :locate(bib) => @caller.tell_standing(bib)
     :status => @caller.tell_status(@devices.board_count(), @devices.beepers().size)
     :quit => @is_over = true
   }
+}
+
+fn StartLine.swap(edit self, bibs: Str) {
+  (first, second) = commands.split_bibs(bibs, @caller.plan.waiting_bibs()) catch e {
+    return @caller.refuse_swap(e.reason)
+  }
+
+  @caller.swap(first, second)
 }
 
 fn StartLine.post_news(edit self) {
