@@ -154,6 +154,28 @@ pub fn Model.fit_latecomer_at(edit self, bib: Str, minute: Minute) {
   if @is_vacant(row.course, minute) { @starts.push(Start { runner: row, minute }) }
 }
 
+pub fn Model.swap(edit self, first: Str, second: Str) {
+  if @is_held or first == second { return }
+  a = @starts.find_where(start => start.runner.bib == first and start.minute >= @next) else return
+  b = @starts.find_where(start => start.runner.bib == second and start.minute >= @next) else return
+  for start in [@starts[a], @starts[b]] {
+    if start.minute * 1m - @now < 10s or not @rows.has(start.runner) { return }
+  }
+
+  var swapped = copy @starts
+  swapped[a].minute = @starts[b].minute
+  swapped[b].minute = @starts[a].minute
+  for at, start in swapped {
+    for other in swapped[..at] {
+      gap = (start.minute - other.minute).abs()
+      if start.runner.course == other.runner.course and gap < @rules.interval { return }
+    }
+  }
+
+  @starts = swapped
+  @follow_rows()
+}
+
 pub fn Model.hold(edit self) {
   @is_held = true
   @stand_still()

@@ -49,6 +49,7 @@ type Step =
   | resume
   | late(Who)
   | late_at(Who, ahead: Few)
+  | swap(first: Who, second: Who)
   | absent(Who)
   | left(Who)
   | edit_row(Who, is_blue: Bool, listed: Soon?)
@@ -167,6 +168,17 @@ fn Race.change_row(edit self, who: Who, row: Runner?) {
   @model.change_rows(rows)
 }
 
+// Whatever the model says, no other start is lost, and the report gets no row.
+fn Race.swap(edit self, first: Str, second: Str) {
+  @record()
+  before = copy @caller.plan.starts
+  @caller.swap(first, second)
+  @model.swap(first, second)
+  moved = before.filter(start => not @caller.plan.starts.has(start)).map(start => start.runner.bib)
+  expect moved.is_empty() or moved == [first, second] or moved == [second, first]
+  expect @model.signals.is_empty()
+}
+
 fn Race.take_step(edit self, step: Step) {
   now = @model.now
   match step {
@@ -192,6 +204,7 @@ fn Race.take_step(edit self, step: Step) {
       @caller.fit_latecomer_at(who.name, "{minute / 60}:{(minute % 60).zero_pad(2)}")
       @model.fit_latecomer_at(who.name, minute)
     }
+    :swap(first, second) => @swap(first.name, second.name)
     :absent(who) => {
       @caller.mark_absent(who.name)
       @model.mark_absent(who.name)
@@ -302,6 +315,42 @@ test "whatever happens to one runner, the caller agrees with the model" (
 ) {
   var race = Race(Rules { boxes: 1, interval: 2 }, [beeper])
   for pick in picks { race.take_step(steps_for_one[pick % steps_for_one.size]) }
+  race.finish()
+}
+
+// With an interval of 3, these clear c's clash, bring it back, and run into a passed start.
+const steps_around_swaps: List<Step> = [
+  :swap(:a, :b),
+  :swap(:a, :d),
+  :swap(:d, :b),
+  :swap(:b, :c),
+  :swap(:c, :a),
+  :absent(:a),
+  :late(:a),
+  :late(:b),
+  :late_at(:b, 3),
+  :remove_row(:d),
+  :edit_row(:d, true, 606),
+  :edit_row(:a, false, 600),
+  :edit_row(:b, false, 610),
+  :stall(21, :exact),
+  :stall_to_a_minute(1, :exact),
+  :hold,
+  :resume,
+  :resume,
+  :restart(:crash, 60, none),
+]
+
+test "whatever happens around swaps, the caller agrees with the model" (
+  boxes: Few,
+  interval: Few,
+  picks: [u8; 30],
+) {
+  var race = Race(Rules { boxes, interval }, [:plays])
+  for pick in picks {
+    race.take_step(steps_around_swaps[pick % steps_around_swaps.size])
+  }
+
   race.finish()
 }
 
