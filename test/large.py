@@ -33,7 +33,10 @@ with Race("large", draw(range(RUNNERS)), 15) as race:
     for command, reply in [
             ("absent 1", "bib 1: absent, 10:00"), ("left 1", "bib 1: started, 10:00"),
             ("absent 52", "bib 52: absent, 10:02"), ("late 2 10:02", "bib 2 is fitted in"),
-            ("where 2", "bib 2: waiting, 10:02")]:
+            ("where 2", "bib 2: waiting, 10:02"), ("swap 2 9952", "bib 9952: waiting, 10:02"),
+            ("swap 2 0", "not swapped: bib 0 at 16:38 would be too close"),
+            ("swap" + " 7" * RUNNERS, "not swapped: those aren't"),
+            ("swap 9952 2", "bib 9952: waiting, 16:38")]:
         caller.stdin.write(f"{command}\n".encode())
         timed_reply(race, reply)
 
