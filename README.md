@@ -1,6 +1,6 @@
 # Forest Start Line Caller
 
-Drives the clocks, name boards and beeps of an orienteering start. One caller follows a changing start list, and boards and beepers connect to it. It fits latecomers into vacant minutes, obeys a hold, carries on after a stall or a restart, and reports which start signals were really given, and who really started.
+Drives the clocks, name boards and beeps of an orienteering start. One caller follows a changing start list, and boards and beepers connect to it. It fits latecomers into vacant minutes, lets two runners swap starts, obeys a hold, carries on after a stall or a restart, and reports which start signals were really given, and who really started.
 
 ## Running it
 
@@ -28,6 +28,7 @@ Save the list at any time to change it. The official types these at the caller:
 |-|-|
 | `late 4` | Gives bib 4 the first vacant minute on their course that hasn't been called |
 | `late 4 10:06` | Gives them exactly that minute on the clock, if it's vacant and at least 10 s away. After midnight, write 24:06 |
+| `swap 1 3` | Gives each of two waiting runners the other's minute, even in a box, with no change to the list. Both starts have to be at least 10 s away, and keep the interval on their courses. NOTES.md has the other refusals |
 | `absent 4` | Strikes out their latest start. If it's still to come, its minute becomes vacant |
 | `left 4` | Confirms that an unsure or absent runner set off at the time shown |
 | `where 4` | Shows their standing, as in `bib 4: unsure, 10:04` |
@@ -59,15 +60,17 @@ These hold of the caller's decisions, whatever times, lists, commands and answer
 **The schedule.** Reading the list's file, which decides what counts as the same course, is only tested.
 
 - Runners on the same course are scheduled at least the interval apart, and nobody waits for two starts. For a saved schedule, both rules are checked at run time, when it's read.
-- Every row with a time has a start, unless that minute has passed or isn't vacant, the runner is in a box for another start, or `absent` has set the row aside. Apart from latecomers, a new start is at its listed time plus the delay, and is never for a row that's set aside.
+- Every row with a time has a start, unless that minute has passed or isn't vacant, the runner is in a box for another start, or `absent` has set the row aside. Apart from latecomers and swaps, a new start is at its listed time plus the delay, and is never for a row that's set aside.
 - A listed runner with no start to come is always fitted in by `late`, at the earliest vacant minute behind the boxes. With a time, they get exactly that minute, if it's vacant, still to come and at least 10 s away, and there's no hold. Neither moves anyone.
-- Whoever has been called, or whose row is unchanged, keeps their start and their course, unless they themselves are marked absent. Only a hold delays them. A start never takes its name from a row with another course or time.
+- Two different waiting runners are swapped just when there's no hold, both starts are at least 10 s away, neither row has gone or changed its course or time, and the interval would be kept. Each gets the other's minute and keeps their bib and course, and nobody else is moved. A swap of two bibs that's refused changes neither the schedule, the standings nor the report. Splitting the words into bibs, and that a swap which is made adds no report row, are only tested.
+- A swap asks for a save, and the state to be saved has the whole schedule, so it has both moves or neither. Carrying on from that state keeps them, like any other start. That the disk has both or neither is only tested.
+- Whoever has been called, or whose row is unchanged, keeps their start and their course, unless they themselves are marked absent or swapped. Otherwise only a hold delays them. A start never takes its name from a row with another course or time.
 - A hold delays all waiting runners equally, keeps each in their box or behind the boxes, and chooses no beep. It lasts until `resume`, even when the caller carries on from a saved state. A row that's first booked during a hold may still go straight into a box.
 
 **The beeps.** That the short ones come, and that an order reaches the beeper, are only tested.
 
 - Outside a hold, a start that the caller reaches within 250 ms gets its long beep, and a minute in which nobody starts gets none.
-- No beep is chosen early, more than 250 ms late, or twice. After a restart one can come twice only if the clock has gone back behind it and its minute wasn't saved as started. That's about each minute's beep: a runner can be started again in a later minute if `resume` wasn't saved.
+- No beep is chosen early, more than 250 ms late, or twice. After a restart one can come twice only if the clock has gone back behind it and its minute wasn't saved as started. That's about each minute's beep: a runner can be started again in a later minute if `resume` or their swap wasn't saved.
 - A beeper is sent only the beep that was just chosen, with a deadline on its own clock that falls within those 250 ms. This assumes that the two machines' clocks run at the same rate, and that the caller's isn't set forward after the beep was chosen. That the deadline leaves time to play it, even just after a stall, is only tested.
 - The beeper rings only if its latest clock reading was within the deadline. That it gives up on a paused terminal is only tested.
 
