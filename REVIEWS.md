@@ -1,0 +1,37 @@
+# Reviews
+
+## 2027-01-08, at 3979235
+
+Tried on the built program: swaps at the 10 s edge, in a box, around a hold and with odd bibs; 150 kills during swaps; list changes after `swap`, `absent`, `left` and `late`; 27 odd lists, and a linked one; a state that's cut short, moved or in use; paused terminals, slow files and a frozen board; nonsense from devices, and 600 of them. No beep was late, no interval was broken in the schedule, and no swap was half saved. With 10,000 runners, half of them unscheduled, the long beep came within 80 ms. With 40,000, starting up and `starts` took about 30 s together.
+
+### Bugs
+The options are the defaults, and each list has the header `bib,name,course,start`.
+
+1. **Writing a swap into the list undoes `absent`, and reports a given beep as missed.**
+   - Input: the rows `1,Ann,Blue,10:00` and `3,Cy,Red,11:30`, and a beeper. At 09:59:38 type `swap 1 3`. After the 10:00 beep type `absent 3`. Then save the list with Ann at 11:30 and Cy at 10:00.
+   - Right: Cy stays `absent`, with no new row. The ticket and NOTES.md say "A runner whose passed start was struck out stays absent if their row changes to a past time." A runner who wasn't swapped does.
+   - Seen: `starts` goes from `3,Cy,RED,10:00,absent` to `3,Cy,RED,10:00,unsure`, so the results team would look for Cy in the forest. After Cy's `given` and `ABSENT` rows, the report gets `10:00,MISSED,3,Cy,RED,the time passed before the runner was scheduled`.
+   - Cy also turns unsure if the 10:00 start came from `absent 3` and `late 3 10:00`, and the row is changed at a restart at 12:00.
+
+2. **A slow write to the report's file stops the beeps and the boards.**
+   - Input: the same list, a beeper and a board, and the report sent to a file whose writes take 5 s, as on a share that hangs. To get that, run the caller under `strace -f -o trace -P "$PWD/signals.csv" -e inject=write:delay_enter=5s`. At 09:59:57 type `absent 3`.
+   - Right: Ann gets her beep at 10:00. NOTES.md says of the report, the state and the replies: "One that hangs delays those after it, but not the commands, the beeps or the boards." That does hold for a slow sync, or a paused terminal.
+   - Seen: two short beeps and no long one, and then `10:00,MISSED,1,Ann,BLUE,the caller was stalled`. The board and the beeper lost their connections at each write.
+
+3. **A start that `left` brought back doesn't count as another start.**
+   - Input: the rows `1,A,B,10:00` and `2,B,B,10:10`. Type `absent 1` at 09:50, and `left 1` at 10:01. At 10:02 change bib 1's time to 10:10, which clashes, and let it pass. The caller was restarted for each step.
+   - Right: bib 1 stays `started` at 10:00, as it does without the `absent`. By NOTES.md such a row is reported "unless its runner has had another start that isn't struck out".
+   - Seen: `10:10,MISSED,1,A,B,the time passed before the runner was scheduled`, and `starts` shows `1,A,B,10:10,unsure`.
+
+### For the owner to decide
+Each of these was seen. They follow the ticket or NOTES.md, but could hurt.
+
+- **Someone in the forest can be shown as `waiting`.** That happens if a swap wasn't saved, one runner leaves, and the caller crashes. It also happens if a runner who has left is given a later time in the list. If their bib goes to someone else, their name leaves `starts` altogether.
+- **Copying a swap's replies into the list after a hold adds the delay twice.** With 12 minutes' delay, the replies said 10:12 and 10:42. Listing those moved one runner to 10:54, and gave the other, whose start had passed, a second one at 10:24. Nothing warned of it.
+- **A new course costs a swapped runner their start.** Ann swaps from 10:00 to 11:30, and her course is changed after 10:00. She loses 11:30, and is reported as missed and shown as unsure at 10:00, the minute that she gave away. The official is told.
+- **A row that goes and comes back undoes half a swap.** On one course, that runner then has no start, since the other has their listed minute. The official is told. NOTES.md has this as an open question.
+- **`left` after `absent` keeps nobody at a distance.** With Ann struck out beforehand and then confirmed at 10:00, `late` gave 10:01 on her course, though the interval was 2 minutes.
+- **A board that wakes from a freeze takes an old frame as new.** With the caller stalled too, at 10:00:04 it drew 09:59:42 and the 10:00 runner, and not NO CONNECTION.
+
+### What's called proved
+In a scratch copy, two slips left all 209 claims proved: a countdown that counts the next 2 s as already passed, and a `starts` that shows everyone as `started`. So neither that a start gets its beep, nor that `starts` tells `started` from `unsure`, is wholly proved.
