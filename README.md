@@ -55,22 +55,26 @@ The exit code is 2 if a command can't run, and 3 if the report or the last save 
 
 ## What's proved
 
-These hold of the caller's decisions, whatever times, lists, commands and answers it's given. That the event loop hands those over, and does so every second, is only tested.
+These hold of the caller's decisions, whatever times, lists, commands and answers it's given. That the running program hands those over, and does so every second, is only tested. Nothing proves that a slow disk or output can't delay a beep, and REVIEWS.md has a case where it does.
+
+A restart and `starts` know only what was last saved, and saving is only tested. While saves fail, a crash can undo a swap or a `resume`. A runner who has left may then be shown as waiting, and be started again.
 
 **The schedule.** Reading the list's file, which decides what counts as the same course, is only tested.
 
 - Runners on the same course are scheduled at least the interval apart, and nobody waits for two starts. For a saved schedule, both rules are checked at run time, when it's read.
 - Every row with a time has a start, unless that minute has passed or isn't vacant, the runner is in a box for another start, or `absent` has set the row aside. Apart from latecomers and swaps, a new start is at its listed time plus the delay, and is never for a row that's set aside.
 - A listed runner with no start to come is always fitted in by `late`, at the earliest vacant minute behind the boxes. With a time, they get exactly that minute, if it's vacant, still to come and at least 10 s away, and there's no hold. Neither moves anyone.
-- Two different waiting runners are swapped just when there's no hold, both starts are at least 10 s away, neither row has gone or changed its course or time, and the interval would be kept. Each gets the other's minute and keeps their bib and course, and nobody else is moved. A swap of two bibs that's refused changes neither the schedule, the standings nor the report. Splitting the words into bibs, and that a swap which is made adds no report row, are only tested.
-- A swap asks for a save, and the state to be saved has the whole schedule, so it has both moves or neither. Carrying on from that state keeps them, like any other start. That the disk has both or neither is only tested.
-- Whoever has been called, or whose row is unchanged, keeps their start and their course, unless they themselves are marked absent or swapped. Otherwise only a hold delays them. A start never takes its name from a row with another course or time.
+- Two different waiting runners are swapped if, and only if, there's no hold, both starts are at least 10 s away, neither row has gone or changed its course or time, and the interval would be kept. Splitting the typed words into bibs is only tested.
+- A swap gives each the other's minute, with their own bib and course, and moves nobody else. That it adds no report row is only tested. A refused swap leaves the schedule, the standings and the report as they were.
+- The state that's made for a save has the whole schedule, and so both moves of a swap or neither.
+- A runner who has been called into a box, or whose row stays in the list unchanged, keeps their start and their course, even through a restart. Only a hold, or an `absent` or `swap` that names them, changes that start.
+- A start never takes its name from a row with another course or time.
 - A hold delays all waiting runners equally, keeps each in their box or behind the boxes, and chooses no beep. It lasts until `resume`, even when the caller carries on from a saved state. A row that's first booked during a hold may still go straight into a box.
 
-**The beeps.** That the short ones come, and that an order reaches the beeper, are only tested.
+**The beeps.** Outside a hold, a start that the caller reaches within 250 ms gets its long beep, but that's only tested, as are the short ones. The proofs say when a beep can't come.
 
-- Outside a hold, a start that the caller reaches within 250 ms gets its long beep, and a minute in which nobody starts gets none.
-- No beep is chosen early, more than 250 ms late, or twice. After a restart one can come twice only if the clock has gone back behind it and its minute wasn't saved as started. That's about each minute's beep: a runner can be started again in a later minute if `resume` or their swap wasn't saved.
+- A minute in which nobody starts gets no beep.
+- No beep is chosen early, more than 250 ms late, or twice. After a restart one can come twice only if the clock has gone back behind it and its minute wasn't saved as started.
 - A beeper is sent only the beep that was just chosen, with a deadline on its own clock that falls within those 250 ms. This assumes that the two machines' clocks run at the same rate, and that the caller's isn't set forward after the beep was chosen. That the deadline leaves time to play it, even just after a stall, is only tested.
 - The beeper rings only if its latest clock reading was within the deadline. That it gives up on a paused terminal is only tested.
 
@@ -79,15 +83,15 @@ Nothing can cover a delay after that last reading, such as a freeze in that very
 **The report.** The text of its rows, the choice between `MISSED` and `UNCONFIRMED`, and that no start is reported twice without a crash, are only tested.
 
 - Every start that falls due is passed on for the report, at the latest when the caller sees that 3 s have passed. So is each one that a saved state left unanswered, or that fell due while the caller wasn't running.
-- A runner whose listed time passes, and who has no start at all, is flagged, even if they were flagged for an earlier time. For a runner who has been marked absent or as having left, that's only tested.
+- A runner whose listed time passes, and who has no start at all, is flagged as missed, even if they were flagged for an earlier time. For a runner who has been marked absent or as having left, that's only tested.
 - A start counts as given only if a beeper that was connected at the time says that it played that minute's long beep, and one such answer in time is enough. The beeper says so only after it has written the bell to its terminal.
 - Rows that pile up behind a slow output are all kept, and a state is saved only after the attempt to write the rows that came with it. The task that writes them never waits for a save or for the official's terminal. Writing and syncing them is only tested.
 
-**The standings.** These are about what the caller knows, or last saved. That a given beep makes its runners `started`, that a struck-out start stops counting, which start an absent runner is shown with, and the order, text and clock of `starts` are only tested.
+**The standings.** These go by bib, so a bib that's given to someone else still counts as one runner. It's only tested that a given beep makes its runners `started`, that a struck-out start stops counting, and which start an absent runner is shown with. Nothing proves that an absent runner stays absent, and REVIEWS.md has a case where one doesn't.
 
-- A passed or flagged start goes on counting, through any change of list and any restart, until `absent` is typed while it's the one shown.
-- Everyone with a start that counts is in `starts` exactly once, with their latest such time, and never as absent. Nor is anyone left out whom an older state folder had flagged.
-- A runner is `started` only if a `given` or `LEFT` row was passed on for that very start.
+- A passed or flagged start counts as one that its runner may have taken. It goes on counting, through any change of list and any restart, until `absent` is typed while it's the one shown.
+- Everyone with a start that counts is in `starts` exactly once, and never as absent. So is anyone whom an older state folder had flagged. The rest of `starts` is only tested, including the time shown and the choice between `waiting`, `started` and `unsure`.
+- The caller takes a runner as `started` only if a `given` or `LEFT` row for that very start was passed on for the report.
 - After `absent` strikes out a start, its runner has none to come. Every passed start keeps its place in the schedule.
 - `left` is taken just for an unsure runner, or an absent one whose time has passed, and never changes the schedule.
 - `where`, and a refused `absent` or `left`, reply without changing the schedule, the standings or the report.
@@ -96,7 +100,7 @@ Nothing can cover a delay after that last reading, such as a freeze in that very
 
 ## What's only tested
 
-Besides what's named above: the JSON on the wire and on disk, converting between clock times and the race's minutes, that each change is saved, and the replies to the official.
+Besides what's named above: the JSON on the wire and on disk, converting between clock times and the race's minutes, and the replies to the official.
 
 - Generated races compare the caller with a plain model after every step, for 1 to 4 boxes and intervals of 1 to 4 minutes. They have list changes, the official's commands, stalls, clocks that go back, crashes, failing disks, and beepers that skip, answer late or say nothing. At the end the report is checked against the bells that rang.
 - The whole program runs on simulated machines, with failing disks, power cuts, freezes and a broken network.
