@@ -35,3 +35,41 @@ Each of these was seen. They follow the ticket or NOTES.md, but could hurt.
 
 ### What's called proved
 In a scratch copy, two slips left all 209 claims proved: a countdown that counts the next 2 s as already passed, and a `starts` that shows everyone as `started`. So neither that a start gets its beep, nor that `starts` tells `started` from `unsure`, is wholly proved.
+
+## 2027-01-08, at 9027dd7
+
+The code is as in the review above, so its bugs still stand. This one looked elsewhere.
+
+Tried on the built program: the report and the replies sent to sockets, full devices and one shared file; Ctrl-C, D, S and Z in a real shell; a list that hangs, is relinked or has its folder replaced; a state folder that's deleted in use, and one written by the version before standings; changed time zones, midnight, summer time and far dates; a hold 0.4 s before a start; a 65 s stall; two beepers; a slow network; 18,000 commands across a beep; 8,000 reconnections; and 400 random races, restarted twice at each step, where the second restart never changed `starts` or added a row. Nothing panicked, and no missed beep was played. The clock was moved only between runs, by `TZ`.
+
+### Bugs
+The options are the defaults, and a beeper is connected. The list has the header `bib,name,course,start` and the rows `1,Ann,Blue,10:00`, `2,Bo,Red,10:01`, `3,Cy,Red,11:30` and `4,Di,Blue,`.
+
+4. **Once a full disk has room again, the next row of the report is spoiled, with no warning about it.**
+   - Input: append the report to a file that has room for only 14 bytes after the header, and make room again at 10:00:01. A limit on file size stood in for the disk: pad the file with 8,000 bytes so that the state still saves, ignore SIGXFSZ, and set and lift the caller's `RLIMIT_FSIZE` by `prlimit`.
+   - Right: `10:01,given,2,Bo,RED,` is a row of its own, since there was room for it. NOTES.md's rule 4 says that every start that falls due is reported.
+   - Seen: the one line `10:00,given,1,10:01,given,2,Bo,RED,`, so a CSV reader finds no row for bib 2. The exit code was 3, but the official was shown only Ann's row as "not in the report".
+
+5. **Correcting a mistyped time undoes `absent`, and adds a false MISSED row.** This is like bug 1, but needs no `swap` or `late`.
+   - Input: after the 10:00 beep, type `absent 1`. Save the list with Ann at 10:58, and 3 s later correct that to 09:58.
+   - Right: Ann is `absent` again, with no new row, as when 09:58 is saved at once. NOTES.md says "A runner whose passed start was struck out stays absent if their row changes to a past time", and that such a row "gets no further notice".
+   - Seen: `09:58,MISSED,1,Ann,BLUE,the time passed before the runner was scheduled`, and `bib 1: unsure, 09:58`, so the results team would look for her in the forest. It's the same with a restart at each step.
+
+6. **A slow write of a reply stops the beeps.** This is like bug 2, but for standard error.
+   - Input: send standard error to a file whose writes take 5 s, by `strace -f -o trace -P "$PWD/caller.log" -e inject=write,writev:delay_enter=5s` and `2> caller.log`. At 09:59:57 type `status`.
+   - Right: Ann gets her beep at 10:00. NOTES.md says that a reply that hangs delays "not the commands, the beeps or the boards". That does hold for a paused terminal.
+   - Seen: `10:00,MISSED,1,Ann,BLUE,the caller was stalled`. The beeper lost its connection three times.
+
+### For the owner to decide
+Each of these was seen. An owner could have wanted them, but they could hurt.
+
+- **Correcting a course's spelling can break its interval.** With Ann in a box for 10:02, `Blu` was changed to `Blue` in every row. `late 4` then gave 10:03, though the list had both on one course and the interval was 2 minutes. The same change cost a latecomer their start, with a notice, and turned an absent runner back to `waiting`, without one.
+- **One run with the clock ahead spoils the state folder, and the next doesn't say so.** After a run at 10:59 and a restart at 09:59, 10:00 got no beep, `late` gave 11:03, and `left` confirmed a 10:01 start before that time. `status` said "running, 0 min behind". A machine in the wrong time zone is enough.
+- **A restart just before the first start keeps an old draw.** The caller was tried at 07:00 and stopped, and the times of two runners on one course, 10:00 and 10:40, were exchanged. At a restart at 09:57 the first kept 10:00, though no board had called them, and the other had no start. The official is told.
+- **A spreadsheet that turns bib `001` into `1` doubles the runners.** One who had started was also listed as `unsure`, with a MISSED row, and an absent one was booked again.
+- **A list that's only a header for 3 s cancels `late`.** When the rows come back, an uncalled latecomer has no start. The official is told.
+- **A list that changes every second is never taken, and nothing says so.** An export with a counter in an ignored column kept a new time out for all of its 30 s.
+- **A beeper with a round trip of 260 ms plays nothing.** It shows as connected, and the first sign is a MISSED start. At 180 ms it played every beep.
+- **Ctrl-D during a hold leaves no way to `resume` but a restart.** The notice says "the start goes on".
+- **`status` counts a frozen board as connected.** It still did after 40 s.
+- **`starts` in another time zone misjudges who is waiting.** An hour to the east, a start that was 45 minutes away was `unsure`, with its time unchanged.
