@@ -1,8 +1,7 @@
 # Notes
 
 ## Open questions
-- **Is a row booked if a swap clears its clash?** Taken as yes, at once, as after `absent`. That runner had no start, so nobody is moved, but it can stop the two from swapping back. The alternative is to refuse such a swap.
-- **Does a swap outlast a row that goes and comes back unchanged?** Taken as no, as for a latecomer. Unless they've been called, that runner loses the swapped start, and their row then asks for its listed time. The other runner keeps theirs.
+None.
 
 ## Rules that must always hold
 1. A missed beep is never played late.
@@ -47,6 +46,8 @@ Swaps
 - Rule 2 outranks it, so it's refused if either would be too close to another start on their own course, even a passed one. A refusal says why, and changes nothing.
 - The words have to split into waiting runners' bibs in just one way. A split counts even if that swap would be refused, or it gives the same bib twice. Spaces within a bib are typed as in the list.
 - Two runners who share a minute can swap, which changes nothing.
+- A row is booked as soon as a swap clears its clash, even if that stops the two from swapping back.
+- An uncalled runner whose row goes and comes back loses the swapped start, and their row then asks for its listed time. The other runner keeps theirs.
 
 Standings
 - A runner's standing comes from their latest start that isn't struck out, and a listed time that was flagged counts as one. They're `waiting` if it's to come, `started` if its beep was given or the official confirmed it, and otherwise `unsure`. If all are struck out they're `absent`, and the last to be struck out is shown.
