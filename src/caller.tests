@@ -418,6 +418,29 @@ test "a row is booked as soon as a swap clears its clash" {
   expect helpers.times(caller.plan) == "a@610 b@600 x@601"
 }
 
+// Runner a was called for 10:02 on BLU, which the list has since corrected.
+fn after_a_correction(now: Duration, others: List<Runner>) -> Caller {
+  var caller = Caller(usual_day(), usual_rules, list_of([runner("a", "BLU", 602)]), 599m)
+  _ = caller.run_until(now)
+  caller.change_list(list_of([runner("a", "BLUE", 602)] + others))
+  caller
+}
+
+test "a called runner whose course is corrected keeps a latecomer away on both courses" {
+  var caller = after_a_correction(599m + 40s, [runner("d", each("BLU", "BLUE"))])
+  caller.fit_latecomer("d")
+  expect helpers.times(caller.plan) == "a@602 d@604"
+}
+
+test "that start keeps a row, a named minute and a swap away too, even once it has passed" {
+  (now, course) = (each(599m + 40s, 602m + 20s), each("BLU", "BLUE"))
+  rows = [runner("b", "RED", 603), runner("c", course, 610), runner("d", course, 603)]
+  var caller = after_a_correction(now, rows)
+  caller.fit_latecomer_at("d", "10:03")
+  caller.swap("b", "c")
+  expect helpers.times(caller.plan) == "a@602 b@603 c@610"
+}
+
 type Who = a | b | c | d | e
 type Soon = Int where 598 <= it <= 615
 
