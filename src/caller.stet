@@ -4,7 +4,7 @@ import ./entries { Unbooked }
 import ./ledger { Ledger, Standing, StartId, id_of, is_counted, keeps_records }
 import ./promises {
   adds_only_listed, books_the_list, first_minute, flags_none_early, flags_the_passed, is_kept,
-  keeps_boxes, keeps_starts, may_have_left, may_swap, moves_only,
+  keeps_boxes, keeps_starts, may_have_left, may_swap, moves_only, spaces_new_starts,
 }
 import ./protocol { Frame, Name }
 import ./race_day { RaceDay, minute_of, unknown_minute }
@@ -41,6 +41,9 @@ pub type Caller {
     adds_only_listed(old @plan, @plan, @list)
   }
   claim every pub method except [change_list] { identical(@list, old @list) }
+
+  // The interval holds for the courses in the list too, which the schedule's may differ from.
+  claim every pub method { spaces_new_starts(old @plan, @plan, @list) }
 
   // Nobody loses their start, unless their row changes or goes before they're called, or the
   // official strikes it out or swaps it.
@@ -173,6 +176,7 @@ pub fn Caller.restore(
   claim flags_the_passed(result.plan, result.list, result.flagged, result.ledger)
   claim keeps_starts(old state.plan, result.plan, result.list)
   claim adds_only_listed(old state.plan, result.plan, result.list)
+  claim spaces_new_starts(old state.plan, result.plan, result.list)
   claim result.is_held == old state.is_held and result.plan.rules == old state.plan.rules
   claim result.plan.next == max(old state.plan.next, first_minute(now, result.is_held))
   claim if result.is_held {

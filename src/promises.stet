@@ -87,8 +87,30 @@ pub spec fn keeps_boxes(before: Schedule, after: Schedule) -> Bool {
 // Each start is either one from before, or is still to come at its listed time plus the delay.
 pub spec fn adds_only_listed(before: Schedule, after: Schedule, list: StartList) -> Bool {
   every start in after.starts {
-    is_on_its_row(start, after, list) or any was in before.starts {
-      is_same_entry(was.runner, start.runner) and start.minute == delayed(before, after, was.minute)
+    is_on_its_row(start, after, list) or is_from_before(start, before, after)
+  }
+}
+
+spec fn is_from_before(start: Start, before: Schedule, after: Schedule) -> Bool {
+  any was in before.starts {
+    is_same_entry(was.runner, start.runner) and start.minute == delayed(before, after, was.minute)
+  }
+}
+
+// No new start is within the interval of a called runner whom the list has on its course.
+pub spec fn spaces_new_starts(before: Schedule, after: Schedule, list: StartList) -> Bool {
+  every start in after.starts {
+    is_from_before(start, before, after) or is_clear_of_the_called(start, after, list)
+  }
+}
+
+pub spec fn is_clear_of_the_called(start: Start, plan: Schedule, list: StartList) -> Bool {
+  every called in plan.starts {
+    if called != start
+        and called.minute < plan.next + plan.rules.boxes
+        and list.get(called.runner.bib) is some(row)
+        and row.course == start.runner.course {
+      (start.minute - called.minute).abs() >= plan.rules.interval
     }
   }
 }
