@@ -14,6 +14,7 @@ None.
 8. Anyone who may be in the forest is in `starts` exactly once, and never as absent: a passed start counts until the official strikes out that very start, through any change of list and any restart.
 9. None of `absent`, `left`, `late` and `where` moves anyone else.
 10. A swap moves both runners or neither, even across a restart, and never moves anyone else.
+11. No new start is within the interval of a called runner whom the list then has on that course.
 
 ## Other rules
 The start list
@@ -29,6 +30,7 @@ The start list
 - A new or changed row may go straight into a box if its minute is vacant, even during a hold. So may one whose clash has cleared.
 - A runner is known by their bib. A new name reaches a start that has been called only if the row's course and time are unchanged.
 - A runner who has been called keeps that start even if their row changes or goes. A new time then becomes a second start, once the first has passed.
+- While a called runner's row gives another course, that start keeps new ones at a distance on both courses, even once it has passed. That goes for `late`, `swap` and rows, including their own.
 
 The official
 - `late` is refused while the runner still has a start to come, and the reply says where they should be. The caller can't know who really left, so it takes the official's word after that.

@@ -62,6 +62,7 @@ A restart and `starts` know only what was last saved, and saving is only tested.
 **The schedule.** Reading the list's file, which decides what counts as the same course, is only tested.
 
 - Runners on the same course are scheduled at least the interval apart, and nobody waits for two starts. For a saved schedule, both rules are checked at run time, when it's read.
+- No new start, whether from a row, `late` or `swap`, is within the interval of a called runner whom the list then has on that course. Starts that are already booked stay. So correcting a called runner's course can leave them too close to one of those, and the official isn't warned.
 - Every row with a time has a start, unless that minute has passed or isn't vacant, the runner is in a box for another start, or `absent` has set the row aside. Apart from latecomers and swaps, a new start is at its listed time plus the delay, and is never for a row that's set aside.
 - A listed runner with no start to come is always fitted in by `late`, at the earliest vacant minute behind the boxes. With a time, they get exactly that minute, if it's vacant, still to come and at least 10 s away, and there's no hold. Neither moves anyone.
 - Two different waiting runners are swapped if, and only if, there's no hold, both starts are at least 10 s away, neither row has gone or changed its course or time, and the interval would be kept. Splitting the typed words into bibs is only tested.

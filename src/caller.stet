@@ -437,6 +437,7 @@ fn Caller.follow_list(edit self) {
   claim books_the_list(@plan, @list) and @awaited == old @awaited
   claim flags_the_passed(@plan, @list, @flagged, @ledger)
   claim keeps_starts(old @plan, @plan, @list) and adds_only_listed(old @plan, @plan, @list)
+  claim spaces_new_starts(old @plan, @plan, @list)
   claim every _, row in @list { is_set_aside(@plan, row) == is_set_aside(old @plan, row) }
   claim identical(@ledger.confirmed, old @ledger.confirmed)
 
@@ -512,7 +513,7 @@ pub fn Caller.hold(edit self) {
 fn Caller.extend_hold(edit self) {
   claim @plan.next == max(old @plan.next, first_minute(@last_tick, true))
   claim keeps_starts(old @plan, @plan, @list) and adds_only_listed(old @plan, @plan, @list)
-  claim keeps_boxes(old @plan, @plan)
+  claim keeps_boxes(old @plan, @plan) and spaces_new_starts(old @plan, @plan, @list)
 
   earliest = minute_of(@last_tick + least_notice) + 1
   if earliest <= @plan.next { return }
@@ -541,14 +542,14 @@ pub fn Caller.fit_latecomer(edit self, bib: Str) {
       and added.runner == row
       and added.minute >= @plan.next + @plan.rules.boxes
       and every minute in @plan.next + @plan.rules.boxes..added.minute {
-        not schedule.has_room(old @plan.starts, @plan.rules.interval, row.course, minute)
+        not schedule.has_room(old @plan, @list, row.course, minute)
       }
   } else {
     @plan.starts == old @plan.starts
   }
 
   runner = @list.get(bib) else return @tell(describe_unlisted(bib))
-  minute = @plan.fit(runner) catch schedule.NotLate(booked) {
+  minute = @plan.fit(runner, @list) catch schedule.NotLate(booked) {
     return @tell_not_late(bib, booked.minute)
   }
 
@@ -564,7 +565,7 @@ pub fn Caller.fit_latecomer_at(edit self, bib: Str, time: Str) {
       and (old @plan).upcoming(bib) is none
       and minute >= @plan.next
       and minute * 60_000_000 - @last_tick.micros() >= 10_000_000
-      and schedule.has_room(old @plan.starts, @plan.rules.interval, row.course, minute) {
+      and schedule.has_room(old @plan, @list, row.course, minute) {
     @plan.starts == old @plan.starts + [Start { runner: row, minute }]
   } else {
     @plan.starts == old @plan.starts
@@ -579,7 +580,7 @@ pub fn Caller.fit_latecomer_at(edit self, bib: Str, time: Str) {
   too_soon = "{refused}: {time} on {@day.date} has passed, or is less than 10 s away"
   if minute * 1m < @last_tick + least_notice { return @tell(too_soon) }
 
-  match @plan.book(runner, minute) {
+  match @plan.book(runner, minute, @list) {
     none => @announce_fitted(bib, minute)
     some(:already_waiting(booked)) => @tell_not_late(bib, booked)
     some(:passed) => @tell(too_soon)
@@ -624,7 +625,7 @@ pub fn Caller.swap(edit self, first: Str, second: Str) {
   if first == second { return @refuse_swap("bib {first} is given twice") }
   one = @start_to_swap(first) catch e { return @refuse_swap(e.reason) }
   other = @start_to_swap(second) catch e { return @refuse_swap(e.reason) }
-  @plan.swap(one, other) catch e {
+  @plan.swap(one, other, @list) catch e {
     Start { runner, minute } = e.wanted
     moved = "bib {runner.bib} at {@day.show_minute(minute)}"
     return @refuse_swap("{moved} would be too close to another start on {runner.course}")

@@ -441,6 +441,23 @@ test "that start keeps a row, a named minute and a swap away too, even once it h
   expect helpers.times(caller.plan) == "a@602 b@603 c@610"
 }
 
+test "the second course is free again once the row goes, or is changed back" {
+  row: List<Runner> = each([], [runner("a", "BLU", 602)])
+  var caller = after_a_correction(599m + 40s, [runner("d", "BLUE", 603)])
+  caller.change_list(list_of(row + [runner("d", "BLUE", 603)]))
+  expect helpers.times(caller.plan) == "a@602 d@603"
+}
+
+test "a start that was booked before a correction stays, and can still swap within its minute" {
+  var rows = [runner("a", "BLU", 602), runner("b", "RED", 603), runner("d", "BLUE", 603)]
+  var caller = Caller(usual_day(), usual_rules, list_of(rows), 599m + 40s)
+  rows[0].course = "BLUE"
+  caller.change_list(list_of(rows))
+  caller.swap("b", "d")
+  expect helpers.times(caller.plan) == "a@602 b@603 d@603"
+  expect caller.take_news().notices.last() == "bib d: waiting, 10:03, called at 10:00"
+}
+
 type Who = a | b | c | d | e
 type Soon = Int where 598 <= it <= 615
 

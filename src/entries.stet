@@ -1,4 +1,5 @@
 // Brings the schedule into line with the start list, as far as the rules allow.
+import ./promises { is_clear_of_the_called }
 import ./schedule {
   Minute, Refusal, Runner, Schedule, has_start, is_refusal_true, is_same_entry, is_set_aside,
 }
@@ -47,7 +48,7 @@ pub fn apply(edit plan: Schedule, list: StartList) -> List<Unbooked> {
     list.get(refused.runner.bib) == refused.runner
       and refused.runner.listed is some(listed)
       and refused.minute == listed + plan.delay
-      and is_refusal_true(plan, refused.runner, refused.minute, refused.refusal)
+      and is_refusal_true(plan, list, refused.runner, refused.minute, refused.refusal)
   }
 
   // A new start is still to come, at its listed time plus the delay.
@@ -58,6 +59,12 @@ pub fn apply(edit plan: Schedule, list: StartList) -> List<Unbooked> {
         and start.minute == listed + plan.delay
         and is_listed(start.runner, list)
         and not is_set_aside(plan, start.runner))
+  }
+
+  // It keeps its distance from any called runner whom the list has on its course.
+  claim every start in plan.starts {
+    has_start(old plan.starts, start.runner, start.minute)
+      or is_clear_of_the_called(start, plan, list)
   }
 
   // Nobody is left to be called for a row that has changed or gone.
@@ -82,7 +89,7 @@ pub fn apply(edit plan: Schedule, list: StartList) -> List<Unbooked> {
     if settled.has(bib) or plan.set_aside.has(bib) { continue }
     listed = runner.listed else continue
     minute = listed + plan.delay
-    if plan.book(runner, minute) is some(refusal) {
+    if plan.book(runner, minute, list) is some(refusal) {
       unbooked.push(Unbooked { runner, minute, refusal })
     }
   }

@@ -798,3 +798,18 @@ test "runners whose times have passed can't swap" with scenarios {
     ]
   })
 }
+
+const late_list =
+  "bib,name,course,start\n1,Ann,Blue,10:00\n4,Di,Blue,\n5,Ed,Blue,\n6,Flo,Blue,\n7,Gus,Red,\n"
+
+test "an uncalled runner whose course changes keeps others away on the new one alone"
+    with scenarios {
+  with_list(() => {
+    write_file("list.csv", late_list)
+    expect rows_on("2099-06-01", "late 6 10:01\nwhere 6", "bib 6 has no start").is_empty()
+    write_file("list.csv", late_list.replace("Ann,Blue", "Ann,Red"))
+    expect rows_on("2099-06-01", "late 6 10:01\nlate 7 10:01\nlate 7 10:02", "too close").is_empty()
+    expect saved_starts()
+      == ["1,Ann,RED,10:00,waiting", "6,Flo,BLUE,10:01,waiting", "7,Gus,RED,10:02,waiting"]
+  })
+}

@@ -40,10 +40,14 @@ fn Model.is_waiting(self, bib: Str) -> Bool {
   @starts.any(start => start.runner.bib == bib and start.minute >= @next)
 }
 
+// Only a start that has been called can differ from its row.
+fn Model.clashes(self, start: Start, course: Str, minute: Int) -> Bool {
+  entries = @rows.filter(row => row.bib == start.runner.bib) + [start.runner]
+  entries.any(entry => entry.course == course) and (start.minute - minute).abs() < @rules.interval
+}
+
 fn Model.is_vacant(self, course: Str, minute: Int) -> Bool {
-  @starts.all(start => {
-    start.runner.course != course or (start.minute - minute).abs() >= @rules.interval
-  })
+  not @starts.any(start => @clashes(start, course, minute))
 }
 
 fn Model.report(edit self, starts: [Start], outcome: Outcome) {
@@ -166,9 +170,9 @@ pub fn Model.swap(edit self, first: Str, second: Str) {
   swapped[a].minute = @starts[b].minute
   swapped[b].minute = @starts[a].minute
   for at, start in swapped {
-    for other in swapped[..at] {
-      gap = (start.minute - other.minute).abs()
-      if start.runner.course == other.runner.course and gap < @rules.interval { return }
+    if start == @starts[at] { continue }
+    for other in swapped {
+      if other != start and @clashes(other, start.runner.course, start.minute) { return }
     }
   }
 

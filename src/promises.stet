@@ -10,18 +10,18 @@ import ./start_list { StartList }
 pub spec fn books_the_list(plan: Schedule, list: StartList) -> Bool {
   every _, row in list {
     if row.listed is some(listed) {
-      is_booked(plan, row) or is_set_aside(plan, row) or is_blocked(plan, row, listed + plan.delay)
+      is_booked(plan, row)
+        or is_set_aside(plan, row)
+        or is_blocked(plan, list, row, listed + plan.delay)
     }
   }
 }
 
 // The minute has passed or isn't vacant, or the runner is already in a box for another start.
-spec fn is_blocked(plan: Schedule, row: Runner, minute: Int) -> Bool {
-  minute < plan.next
-    or not has_room(plan.starts, plan.rules.interval, row.course, minute)
-    or any start in plan.starts {
-      start.runner.bib == row.bib and plan.next <= start.minute < plan.next + plan.rules.boxes
-    }
+spec fn is_blocked(plan: Schedule, list: StartList, row: Runner, minute: Int) -> Bool {
+  minute < plan.next or not has_room(plan, list, row.course, minute) or any start in plan.starts {
+    start.runner.bib == row.bib and plan.next <= start.minute < plan.next + plan.rules.boxes
+  }
 }
 
 // A row whose time has passed is flagged, unless it was booked or set aside, or its runner has
@@ -134,7 +134,7 @@ pub spec fn may_swap(
   min(one.minute, other.minute) * 60_000_000 - now.micros() >= 10_000_000
     and is_listed(one.runner, list)
     and is_listed(other.runner, list)
-    and has_room_to_swap(plan, one, other)
+    and has_room_to_swap(plan, list, one, other)
 }
 
 // Every start but these two is kept. Any other that's new is at its listed time plus the delay.

@@ -332,6 +332,7 @@ const steps_around_swaps: List<Step> = [
   :remove_row(:d),
   :edit_row(:d, true, 606),
   :edit_row(:a, false, 600),
+  :edit_row(:b, true, 600),
   :edit_row(:b, false, 610),
   :stall(21, :exact),
   :stall_to_a_minute(1, :exact),

@@ -121,40 +121,74 @@ pub fn Schedule.waiting_start(self, bib: Str) -> Start? {
   @starts.first_where(start => start.minute >= @next and start.runner.bib == bib)
 }
 
-pub spec fn has_room(starts: [Start], interval: Int, course: Str, minute: Int) -> Bool {
-  every start in starts {
-    if start.runner.course == course {
-      minute <= start.minute - interval or minute >= start.minute + interval
-    }
+pub spec fn has_room(plan: Schedule, rows: Map<Text, Runner>, course: Str, minute: Int) -> Bool {
+  every start in plan.starts { leaves_room(start, plan, rows, course, minute) }
+}
+
+spec fn leaves_room(
+  start: Start,
+  plan: Schedule,
+  rows: Map<Text, Runner>,
+  course: Str,
+  minute: Int,
+) -> Bool {
+  is_called = start.minute < plan.next + plan.rules.boxes
+  if start.runner.course == course
+      or (is_called and rows.get(start.runner.bib) is some(row) and row.course == course) {
+    minute <= start.minute - plan.rules.interval or minute >= start.minute + plan.rules.interval
   }
 }
 
-fn Schedule.is_vacant(self, course: Str, minute: Minute) -> Bool {
-  claim result == has_room(@starts, @rules.interval, course, minute)
+fn Schedule.is_vacant(self, course: Str, minute: Minute, rows: Map<Text, Runner>) -> Bool {
+  claim result == has_room(self, rows, course, minute)
 
-  not @starts.any(start => @is_too_close(start, course, minute))
+  not @starts.any(start => @is_too_close(start, course, minute, rows))
 }
 
-fn Schedule.is_too_close(self, start: Start, course: Str, minute: Minute) -> Bool {
-  (start.minute - minute).abs() < @rules.interval and start.runner.course == course
+fn Schedule.is_too_close(
+  self,
+  start: Start,
+  course: Str,
+  minute: Minute,
+  rows: Map<Text, Runner>,
+) -> Bool {
+  (start.minute - minute).abs() < @rules.interval and @is_on_course(start, course, rows)
+}
+
+// A called runner keeps their course when their row changes, so they may be running either.
+fn Schedule.is_on_course(self, start: Start, course: Str, rows: Map<Text, Runner>) -> Bool {
+  if start.runner.course == course { return true }
+  start.minute < @first_uncalled()
+    and rows.get(start.runner.bib) is some(row)
+    and row.course == course
 }
 
 pub type Refusal = already_waiting(Minute) | passed | too_close
 
 // Whether this is a true reason not to give the runner that minute.
-pub spec fn is_refusal_true(plan: Schedule, runner: Runner, minute: Int, refusal: Refusal) -> Bool {
+pub spec fn is_refusal_true(
+  plan: Schedule,
+  rows: Map<Text, Runner>,
+  runner: Runner,
+  minute: Int,
+  refusal: Refusal,
+) -> Bool {
   match refusal {
     :already_waiting(booked) => booked >= plan.next
       and any start in plan.starts { start.minute == booked and start.runner.bib == runner.bib }
     :passed => minute < plan.next
-    :too_close =>
-      minute >= plan.next and not has_room(plan.starts, plan.rules.interval, runner.course, minute)
+    :too_close => minute >= plan.next and not has_room(plan, rows, runner.course, minute)
   }
 }
 
 // Gives the runner exactly this minute, or returns why not.
-pub fn Schedule.book(edit self, runner: Runner, minute: Minute) -> Refusal? {
-  claim if result is some(refusal) { is_refusal_true(self, runner, minute, refusal) }
+pub fn Schedule.book(
+  edit self,
+  runner: Runner,
+  minute: Minute,
+  rows: Map<Text, Runner>,
+) -> Refusal? {
+  claim if result is some(refusal) { is_refusal_true(self, rows, runner, minute, refusal) }
   claim if result is none { minute >= @next }
   claim @starts
     == if result is none { old @starts + [Start { runner, minute }] } else { old @starts }
@@ -162,7 +196,7 @@ pub fn Schedule.book(edit self, runner: Runner, minute: Minute) -> Refusal? {
 
   if @upcoming(runner.bib) is some(booked) { return :already_waiting(booked) }
   if minute < @next { return :passed }
-  if not @is_vacant(runner.course, minute) { return :too_close }
+  if not @is_vacant(runner.course, minute, rows) { return :too_close }
   @starts.push(Start { runner, minute })
   none
 }
@@ -170,12 +204,12 @@ pub fn Schedule.book(edit self, runner: Runner, minute: Minute) -> Refusal? {
 pub data NotLate { minute: Minute }
 
 // Gives a latecomer the first vacant minute that lets them pass through every box.
-pub fn Schedule.fit(edit self, runner: Runner) -> Minute {
+pub fn Schedule.fit(edit self, runner: Runner, rows: Map<Text, Runner>) -> Minute {
   claim fails
     == any start in old @starts { start.minute >= @next and start.runner.bib == runner.bib }
   claim if succeeds {
     result >= @next + @rules.boxes and every minute in @next + @rules.boxes..result {
-      not has_room(old @starts, @rules.interval, runner.course, minute)
+      not has_room(old self, rows, runner.course, minute)
     }
   }
 
@@ -187,17 +221,23 @@ pub fn Schedule.fit(edit self, runner: Runner) -> Minute {
   if @upcoming(runner.bib) is some(booked) { fail NotLate { minute: booked } }
 
   var minute: Minute = @first_uncalled()
-  while not @is_vacant(runner.course, minute) { minute += 1 }
+  while not @is_vacant(runner.course, minute, rows) { minute += 1 }
   @starts.push(Start { runner, minute })
   minute
 }
 
-// Each would be at least the interval from every start on their course, apart from these two.
-pub spec fn has_room_to_swap(plan: Schedule, one: Start, other: Start) -> Bool {
-  every start in plan.starts {
+// Each would be at least the interval from every start on their course, apart from these two. If
+// they share a minute, neither start is new.
+pub spec fn has_room_to_swap(
+  plan: Schedule,
+  rows: Map<Text, Runner>,
+  one: Start,
+  other: Start,
+) -> Bool {
+  one.minute == other.minute or every start in plan.starts {
     if start != one and start != other {
-      has_room([start], plan.rules.interval, one.runner.course, other.minute)
-        and has_room([start], plan.rules.interval, other.runner.course, one.minute)
+      leaves_room(start, plan, rows, one.runner.course, other.minute)
+        and leaves_room(start, plan, rows, other.runner.course, one.minute)
     }
   }
 }
@@ -205,10 +245,10 @@ pub spec fn has_room_to_swap(plan: Schedule, one: Start, other: Start) -> Bool {
 pub data TooClose { wanted: Start }
 
 // Gives each of two waiting runners the other's minute.
-pub fn Schedule.swap(edit self, one: Start, other: Start) {
+pub fn Schedule.swap(edit self, one: Start, other: Start, rows: Map<Text, Runner>) {
   proved require @starts.has(one) and one.minute >= @next
   proved require @starts.has(other) and other.minute >= @next
-  claim succeeds == has_room_to_swap(old self, one, other)
+  claim succeeds == has_room_to_swap(old self, rows, one, other)
   claim identical(self, Schedule { ..old self, starts: @starts })
 
   // Both move or neither does, and nobody else.
@@ -221,9 +261,12 @@ pub fn Schedule.swap(edit self, one: Start, other: Start) {
     }
   }
 
+  if one.minute == other.minute { return }
   for wanted in [Start { ..one, minute: other.minute }, Start { ..other, minute: one.minute }] {
     if @starts.any(start => {
-      @is_too_close(start, wanted.runner.course, wanted.minute) and start != one and start != other
+      @is_too_close(start, wanted.runner.course, wanted.minute, rows)
+        and start != one
+        and start != other
     }) {
       fail TooClose { wanted }
     }

@@ -4,7 +4,7 @@ import ./helpers { runner, times, usual_rules }
 fn blue_at(minutes: [Minute]) -> Schedule {
   var plan = Schedule(usual_rules, 10)
   for index, minute in minutes {
-    expect plan.book(runner("abcdef"[index..index + 1], "blue", minute), minute) is none
+    expect plan.book(runner("abcdef"[index..index + 1], "blue", minute), minute, Map()) is none
   }
 
   plan
@@ -12,34 +12,34 @@ fn blue_at(minutes: [Minute]) -> Schedule {
 
 test "a minute is booked only if it's to come, and vacant on the course" {
   var plan = blue_at([12])
-  expect plan.book(runner("x", "blue"), each(11, 12, 13)) == :too_close
-  expect plan.book(runner("x", "blue"), 9) == :passed
-  expect plan.book(runner("a", "red"), 30) == :already_waiting(12)
-  expect plan.book(runner("x", "blue"), 10) is none
-  expect plan.book(runner("y", "blue"), 14) is none
-  expect plan.book(runner("z", "red"), 12) is none
+  expect plan.book(runner("x", "blue"), each(11, 12, 13), Map()) == :too_close
+  expect plan.book(runner("x", "blue"), 9, Map()) == :passed
+  expect plan.book(runner("a", "red"), 30, Map()) == :already_waiting(12)
+  expect plan.book(runner("x", "blue"), 10, Map()) is none
+  expect plan.book(runner("y", "blue"), 14, Map()) is none
+  expect plan.book(runner("z", "red"), 12, Map()) is none
   expect times(plan) == "a@12 x@10 y@14 z@12"
 }
 
 test "latecomers fill the gaps behind the boxes, and then go last" {
   var plan = blue_at([21, 14, 18])
-  expect plan.fit(runner("x", "blue")) == 16
-  expect plan.fit(runner("y", "blue")) == 23
-  expect plan.fit(runner("z", "red")) == 13
+  expect plan.fit(runner("x", "blue"), Map()) == 16
+  expect plan.fit(runner("y", "blue"), Map()) == 23
+  expect plan.fit(runner("z", "red"), Map()) == 13
 }
 
 test "a runner isn't late until their start has passed" {
   var plan = blue_at([10])
-  expect plan.fit(runner("a", "blue")) fails NotLate { minute: 10 }
+  expect plan.fit(runner("a", "blue"), Map()) fails NotLate { minute: 10 }
   _ = plan.advance_to(11)
-  expect plan.fit(runner("a", "blue")) == 14
+  expect plan.fit(runner("a", "blue"), Map()) == 14
 }
 
 test "a latecomer keeps the interval from a runner who has already left" {
   var plan = Schedule(Rules { boxes: 1, interval: 5 }, 10)
-  expect plan.book(runner("a", "blue"), 10) is none
+  expect plan.book(runner("a", "blue"), 10, Map()) is none
   _ = plan.advance_to(11)
-  expect plan.fit(runner("x", "blue")) == 15
+  expect plan.fit(runner("x", "blue"), Map()) == 15
 }
 
 test "each start falls due once, in order, even if time goes back" {
@@ -68,7 +68,7 @@ test "a hold costs nothing until someone is due to be called" {
 fn Schedule.swap_bibs(edit self, first: Str, second: Str) {
   one = @waiting_start(first) else panic("the first is waiting")
   other = @waiting_start(second) else panic("the second is waiting")
-  @swap(one, other)
+  @swap(one, other, Map())
 }
 
 test "two runners on one course trade minutes, even from a box" {
@@ -80,7 +80,8 @@ test "two runners on one course trade minutes, even from a box" {
 test "a swap across courses needs room on both, but not from the minutes that it gives up" {
   (first, second) = each(("a", "x"), ("x", "a"))
   var plan = blue_at([12, 15])
-  expect plan.book(runner("x", "red"), 14) is none and plan.book(runner("y", "green"), 13) is none
+  expect plan.book(runner("x", "red"), 14, Map()) is none
+    and plan.book(runner("y", "green"), 13, Map()) is none
   expect plan.swap_bibs(first, second) fails TooClose { wanted: Start { minute: 14, .. } }
   expect times(plan) == "a@12 b@15 x@14 y@13"
 
@@ -91,6 +92,7 @@ test "a swap across courses needs room on both, but not from the minutes that it
 test "a swap keeps the interval from a start that has passed, even the runner's own" {
   var plan = blue_at([10])
   _ = plan.advance_to(11)
-  expect plan.fit(runner("a", "blue")) == 14 and plan.book(runner("x", "red"), 11) is none
+  expect plan.fit(runner("a", "blue"), Map()) == 14
+    and plan.book(runner("x", "red"), 11, Map()) is none
   expect plan.swap_bibs("a", "x") fails TooClose { .. }
 }
