@@ -458,6 +458,65 @@ test "a start that was booked before a correction stays, and can still swap with
   expect caller.take_news().notices.last() == "bib d: waiting, 10:03, called at 10:00"
 }
 
+// Has the list read like this by `now`, whether or not the caller is down until then.
+fn Caller.relist(edit self, now: Duration, rows: [Runner]) {
+  is_restarted = each(false, true)
+  if is_restarted {
+    earlier = @take_news().signals
+    self = Caller.restore(usual_day(), @state(), list_of(rows), now)
+    @news.signals = earlier + @news.signals
+  } else {
+    _ = @tick(now, [1])
+    @change_list(list_of(rows))
+  }
+}
+
+test "an absent runner stays absent when the minute that they were given is written in the list" {
+  rows = [runner("a", "BLUE", 600), runner("c", "RED", 690)]
+  var caller = Caller(usual_day(), usual_rules, list_of(rows), 590m)
+  is_swapped = each(true, false)
+  if is_swapped {
+    caller.swap("a", "c")
+  } else {
+    caller.mark_absent("c")
+    caller.fit_latecomer_at("c", "10:00")
+  }
+
+  caller.relist(600m + 20s, rows)
+  caller.mark_absent("c")
+  exchanged = [runner("a", "BLUE", 690), runner("c", "RED", 600)]
+  for now in [each(601m, 720m), 730m] { caller.relist(now, exchanged) }
+  expect caller.describe_standing("c") == "bib c: absent, 10:00"
+  expect not caller.outcomes().contains("unscheduled")
+}
+
+test "an absent runner stays absent when a mistyped time is corrected, even one that clashed" {
+  other = runner("b", each("RED", "BLUE"), 658)
+  var caller = Caller(usual_day(), usual_rules, list_of([runner("a", "BLUE", 600), other]), 599m)
+  _ = caller.run_until(600m + 20s)
+  caller.mark_absent("a")
+  for (now, listed) in [(601m, 658), (602m, 598), (720m, 598)] {
+    caller.relist(now, [runner("a", "BLUE", listed), other])
+  }
+
+  expect caller.describe_standing("a") == "bib a: absent, 10:00"
+  expect not caller.outcomes().contains("unscheduled")
+}
+
+test "a runner who is known to have left stays started when a time that clashed passes" {
+  (began, outcomes) =
+    each((590m, "a@600:absent a@600:left"), (600m, "a@600:unscheduled a@600:absent a@600:left"))
+  var rows = [runner("a", "B", 600), runner("b", "B", 610)]
+  var caller = Caller(usual_day(), usual_rules, list_of(rows), began)
+  caller.mark_absent("a")
+  caller.relist(601m, rows)
+  caller.mark_left("a")
+  rows[0].listed = 610
+  for now in [602m, 611m] { caller.relist(now, rows) }
+  expect caller.describe_standing("a") == "bib a: started, 10:00"
+  expect caller.outcomes().words().filter(one => one.starts_with("a@")).join(" ") == outcomes
+}
+
 type Who = a | b | c | d | e
 type Soon = Int where 598 <= it <= 615
 

@@ -813,3 +813,24 @@ test "an uncalled runner whose course changes keeps others away on the new one a
       == ["1,Ann,RED,10:00,waiting", "6,Flo,BLUE,10:01,waiting", "7,Gus,RED,10:02,waiting"]
   })
 }
+
+test "the official's word stands when rows change to other past times" with scenarios {
+  with_list(() => {
+    list = "bib,name,course,start\n1,\"Berg, Ann\",Blue,10:00\n2,Bo,Red,10:01\n"
+    write_file("list.csv", list)
+    expect rows_on("2020-06-01", "absent 1\nabsent 2\nleft 2", "bib 2: started") == [
+      `10:00,MISSED,1,"Berg, Ann",BLUE,the time passed before the runner was scheduled`,
+      "10:01,MISSED,2,Bo,RED,the time passed before the runner was scheduled",
+      `10:00,ABSENT,1,"Berg, Ann",BLUE,`,
+      "10:01,ABSENT,2,Bo,RED,",
+      "10:01,LEFT,2,Bo,RED,",
+    ]
+
+    changed = list.replace("10:00", "09:58").replace("10:01", "10:10")
+    write_file("list.csv", changed + "3,Cy,Red,11:30\n")
+    expect rows_on("2020-06-01", "", "MISSED start of bib 3")
+      == ["11:30,MISSED,3,Cy,RED,the time passed before the runner was scheduled"]
+    expect saved_starts()
+      == [`1,"Berg, Ann",BLUE,10:00,absent`, "2,Bo,RED,10:01,started", "3,Cy,RED,11:30,unsure"]
+  })
+}
