@@ -57,6 +57,7 @@ type Step =
   | connect(Beepers)
   | set_disk(Disk)
   | restart(Stop, seconds_later: i8, removed: Who?)
+  | edit_row_while_down(Who, listed: Soon, seconds: u8)
 
 // A state for the disk, and the model as it was at the time.
 data Snapshot { state: saved.State, model: Model }
@@ -136,7 +137,7 @@ fn Race.record(edit self) {
   if @disk is :working and @on_disk.state != @posted.state { @on_disk = @posted }
 }
 
-fn Race.restart(edit self, stop: Stop, now: Duration, removed: Who?) {
+fn Race.restart(edit self, stop: Stop, now: Duration, rows: [Runner]) {
   if stop is :quit {
     @caller.stop()
     @model.settle(:interrupted)
@@ -150,7 +151,6 @@ fn Race.restart(edit self, stop: Stop, now: Duration, removed: Who?) {
   // Nothing can tell a caller of a beep that's ahead of both its clock and its saved state.
   @ordered.retain(minute => minute * 1m <= now or minute < @on_disk.model.next)
 
-  rows = @model.rows.filter(row => row.bib != removed?.name)
   state = json.decode_saved<saved.State>(json.encode(@on_disk.state))
   @caller = Caller.restore(usual_day(), state, list_of(rows), now)
   @model = @on_disk.model
@@ -161,9 +161,14 @@ fn Race.run_until(edit self, end: Duration) {
   while @model.now < end { @tick(@model.now.round_down(1s) + 1s) }
 }
 
-fn Race.change_row(edit self, who: Who, row: Runner?) {
+fn Race.rows_with(self, who: Who, row: Runner?) -> List<Runner> {
   var rows = @model.rows.filter(other => other.bib != who.name)
   if row is some(new) { rows.insert(min(Int(who), rows.size), new) }
+  rows
+}
+
+fn Race.change_row(edit self, who: Who, row: Runner?) {
+  rows = @rows_with(who, row)
   @caller.change_list(list_of(rows))
   @model.change_rows(rows)
 }
@@ -218,7 +223,12 @@ fn Race.take_step(edit self, step: Step) {
     :remove_row(who) => @change_row(who, none)
     :connect(beepers) => @beepers = beepers
     :set_disk(disk) => @disk = disk
-    :restart(stop, seconds_later, removed) => @restart(stop, now + Int(seconds_later) * 1s, removed)
+    :restart(stop, seconds_later, removed) => {
+      rows = @model.rows.filter(row => row.bib != removed?.name)
+      @restart(stop, now + Int(seconds_later) * 1s, rows)
+    }
+    :edit_row_while_down(who, listed, seconds) =>
+      @restart(:quit, now + Int(seconds) * 1s, @rows_with(who, runner(who.name, "BLUE", listed)))
   }
 
   @record()
@@ -316,6 +326,46 @@ test "whatever happens to one runner, the caller agrees with the model" (
   var race = Race(Rules { boxes: 1, interval: 2 }, [beeper])
   for pick in picks { race.take_step(steps_for_one[pick % steps_for_one.size]) }
   race.finish()
+}
+
+// The times 10:01 and 10:05 clash with c's and d's.
+const steps_around_the_official: List<Step> = [
+  :absent(:a),
+  :left(:a),
+  :swap(:a, :d),
+  :late_at(:a, 1),
+  :remove_row(:a),
+  :edit_row(:a, true, 598),
+  :edit_row(:a, false, 600),
+  :edit_row(:a, true, 601),
+  :edit_row(:a, true, 605),
+  :edit_row(:a, true, 612),
+  :edit_row_while_down(:a, 599, 0),
+  :edit_row_while_down(:a, 603, 120),
+  :stall_to_a_minute(1, :exact),
+  :restart(:crash, 60, none),
+]
+
+// This goes by the report and the clock, since the model could share the caller's mistake.
+test "whatever happens to a row, it doesn't overrule the official" (picks: [u8; 40]) {
+  var race = Race(Rules { boxes: 1, interval: 2 }, [])
+  var has_ruled = false, is_backdated = false
+  for pick in picks {
+    had_started = race.caller.standing("a")?.status == :started
+    (seen, earlier) = (race.report.size, copy race.model.rows)
+    race.take_step(steps_around_the_official[pick % steps_around_the_official.size])
+
+    if race.model.rows.first_where(row => row.bib == "a") is some(row) and not earlier.has(row) {
+      is_backdated = has_ruled and row.listed is some(listed) and listed * 1m <= race.model.now
+    }
+
+    for signal in race.report[seen..].filter(one => one.start.runner.bib == "a") {
+      if had_started or is_backdated { expect signal.outcome is not :unscheduled }
+      if signal.outcome is :absent | :left and signal.start.minute * 1m <= race.model.now {
+        has_ruled = true
+      }
+    }
+  }
 }
 
 // With an interval of 3, these clear c's clash, bring it back, and run into a passed start.
