@@ -1,7 +1,7 @@
 # Notes
 
 ## Open questions
-None.
+- **Does `absent` before the start also outlast a row that changes to a past time?** Taken as no, since rule 12 speaks of a passed start. That runner is reported as missed and turns unsure, which errs toward a search.
 
 ## Rules that must always hold
 1. A missed beep is never played late.
@@ -15,6 +15,7 @@ None.
 9. None of `absent`, `left`, `late` and `where` moves anyone else.
 10. A swap moves both runners or neither, even across a restart, and never moves anyone else.
 11. No new start is within the interval of a called runner whom the list then has on that course.
+12. Once the official has struck out or confirmed a passed start, changing its row to a past time never gets that runner reported as missed.
 
 ## Other rules
 The start list
@@ -25,8 +26,8 @@ The start list
 - A change counts once the file has read the same twice, a second apart, and not from 2 s before a minute to 1 s after it. A list with any mistake is refused whole, and the last good one stays in force.
 - A minute is vacant if it's at least the interval from every other start on the course. There's one interval for all courses, and any number of them may share a minute.
 - A row that's too close to another start on its course isn't scheduled. The start that's already booked wins, or else the earlier row. The official is told, and can mend the list or use `late`.
-- A listed start that passes unscheduled is reported once as missed, unless its runner has had another start that isn't struck out. So is a new time that they're then given, if it was still to come.
-- A row that's changed to a past time gets no further notice if its runner has had a start or a flag, even one that was then struck out.
+- A listed start that passes unscheduled is reported once as missed, unless its runner has had another start that isn't struck out. So is a new time that they're then given, if it was still to come. A start that `left` confirmed counts as another, but a flagged time alone doesn't.
+- A row that's changed to a past time gets no further notice if its runner has had a start, even one that was then struck out. Nor does it after a flag, unless that's still unsure and the row has had a time to come since.
 - A new or changed row may go straight into a box if its minute is vacant, even during a hold. So may one whose clash has cleared.
 - A runner is known by their bib. A new name reaches a start that has been called only if the row's course and time are unchanged.
 - A runner who has been called keeps that start even if their row changes or goes. A new time then becomes a second start, once the first has passed.
@@ -56,7 +57,7 @@ Standings
 - `absent` strikes out the start that's shown. If it's to come, the runner leaves the boards and gets no beep, the minute is vacant, and a row that clashed with it is booked. A passed start still keeps others at their distance.
 - A start that's struck out keeps its time through a hold, and a beeper's answer doesn't bring it back.
 - `absent` sets aside the runner's row as it then reads, even if it had already changed. It isn't booked or flagged until its course or time changes, even if it goes and comes back. `late` still takes them.
-- A runner whose passed start was struck out stays absent if their row changes to a past time.
+- A runner whose passed start was struck out stays absent if their row changes to a past time, whatever it read in between. A time that's listed while it's to come, and then passes unscheduled, does make them unsure.
 - A row that's changed back to how it read for a start that has passed isn't booked again, even if that start was then struck out.
 - `left` confirms that an unsure or absent runner set off at the time shown, which must have passed. It books nothing, so it keeps nobody at a distance.
 - `absent` and `left` reply as `where` then would, and add an `ABSENT` or `LEFT` row to the report. All three work during a hold, and after the row has gone. A command that can't apply says why, and changes nothing.
@@ -75,5 +76,6 @@ Restarts
 - A restart needs a good list. If that changes or drops a waiting runner's row, it first waits for the file to read the same twice.
 - A hold lasts through a restart. Otherwise the first minute that passed meanwhile is unconfirmed, and later ones are missed.
 - A call that fell due while the caller was down stands, even if the row changed meanwhile.
+- A time that was listed while the caller was down is judged as past or to come at the restart. So is one that clashed in an older state folder, which didn't keep those.
 - Each run prints the report's header. After a crash a start may be reported twice, and its first row stands.
 - A report that goes straight to a file outlasts a power cut. One that goes through a pipe, or to a file that the caller may not read, can lose its last rows.

@@ -84,11 +84,11 @@ Nothing can cover a delay after that last reading, such as a freeze in that very
 **The report.** The text of its rows, the choice between `MISSED` and `UNCONFIRMED`, and that no start is reported twice without a crash, are only tested.
 
 - Every start that falls due is passed on for the report, at the latest when the caller sees that 3 s have passed. So is each one that a saved state left unanswered, or that fell due while the caller wasn't running.
-- A runner whose listed time passes, and who has no start at all, is flagged as missed, even if they were flagged for an earlier time. For a runner who has been marked absent or as having left, that's only tested.
+- A runner whose listed time passes, and who has no start at all, is flagged as missed, even if they were flagged for an earlier time. For a runner whose passed start was struck out, that's proved only of a time that clashed while it was still to come.
 - A start counts as given only if a beeper that was connected at the time says that it played that minute's long beep, and one such answer in time is enough. The beeper says so only after it has written the bell to its terminal.
 - Rows that pile up behind a slow output are all kept, and a state is saved only after the attempt to write the rows that came with it. The task that writes them never waits for a save or for the official's terminal. Writing and syncing them is only tested.
 
-**The standings.** These go by bib, so a bib that's given to someone else still counts as one runner. It's only tested that a given beep makes its runners `started`, that a struck-out start stops counting, and which start an absent runner is shown with. Nothing proves that an absent runner stays absent, and REVIEWS.md has a case where one doesn't.
+**The standings.** These go by bib, so a bib that's given to someone else still counts as one runner. It's only tested that a given beep makes its runners `started`, that a struck-out start stops counting, and which start an absent runner is shown with. So is that a runner whose passed start was struck out or confirmed gets no `MISSED` row when their row changes to a past time.
 
 - A passed or flagged start counts as one that its runner may have taken. It goes on counting, through any change of list and any restart, until `absent` is typed while it's the one shown.
 - Everyone with a start that counts is in `starts` exactly once, and never as absent. So is anyone whom an older state folder had flagged. The rest of `starts` is only tested, including the time shown and the choice between `waiting`, `started` and `unsure`.

@@ -3,8 +3,9 @@ import ./countdown { Beep, Countdown, is_on_the_minute }
 import ./entries { Unbooked }
 import ./ledger { Ledger, Standing, StartId, id_of, is_counted, keeps_records }
 import ./promises {
-  adds_only_listed, books_the_list, first_minute, flags_none_early, flags_the_passed, is_kept,
-  keeps_boxes, keeps_starts, may_have_left, may_swap, moves_only, spaces_new_starts,
+  adds_only_listed, books_the_list, first_minute, flags_none_early, flags_the_clashed,
+  flags_the_passed, is_kept, keeps_boxes, keeps_starts, may_have_left, may_swap, moves_only,
+  needs_no_flag, spaces_new_starts,
 }
 import ./protocol { Frame, Name }
 import ./race_day { RaceDay, minute_of, unknown_minute }
@@ -29,7 +30,8 @@ pub type Caller {
   list: StartList,
   beeps: Countdown,
   last_tick: Duration,
-  flagged: Set<Text> = Set(),   // the bibs whose row has a past time that needs no more notice
+  flagged: Set<Text> = Set(),  // the bibs whose row's past time has been reported
+  clashing: Map<Text, Minute> = Map(),  // by bib, the listed times to come that aren't vacant
   warnings: Set<Text> = Set(),  // what's still wrong with the list, so that it's said only once
   news: News = News {},
 }
@@ -82,9 +84,12 @@ pub type Caller {
 
   // A listed time that passes unscheduled is flagged, and whoever is flagged is reported.
   claim every pub method {
-    if flags_the_passed(old @plan, old @list, old @flagged, old @ledger) {
-      flags_the_passed(@plan, @list, @flagged, @ledger)
+    if flags_the_passed(old @plan, old @list, old @flagged, old @clashing, old @ledger) {
+      flags_the_passed(@plan, @list, @flagged, @clashing, @ledger)
     }
+  }
+  claim every pub method {
+    flags_the_clashed(old @clashing, old @plan, @plan, @list, @flagged, @ledger)
   }
   claim every method {
     every bib in @flagged {
@@ -106,7 +111,7 @@ pub type Caller {
   claim every method except [mark_absent] { keeps_records(old @ledger, @ledger) }
 
   // A flagged time counts as a start.
-  claim every method except [mark_absent, mark_left, excuse_past_time] {
+  claim every method except [mark_absent] {
     every bib in @flagged {
       (old @flagged).has(bib) or any start in @ledger.unbooked { @ledger.counts_for(bib, start) }
     }
@@ -153,7 +158,7 @@ spec fn has_only_replied(before: Caller, after: Caller) -> Bool {
 
 pub fn Caller.new(take day: RaceDay, rules: Rules, take list: StartList, now: Duration) -> Caller {
   claim identical(result.list, old list) and books_the_list(result.plan, result.list)
-  claim flags_the_passed(result.plan, result.list, result.flagged, result.ledger)
+  claim flags_the_passed(result.plan, result.list, result.flagged, result.clashing, result.ledger)
   claim adds_only_listed(Schedule(rules, minute_of(now) + 1), result.plan, result.list)
   claim result.plan.delay == 0
     and result.plan.next == minute_of(now) + 1
@@ -173,7 +178,15 @@ pub fn Caller.restore(
   now: Duration,
 ) -> Caller {
   claim identical(result.list, old list) and books_the_list(result.plan, result.list)
-  claim flags_the_passed(result.plan, result.list, result.flagged, result.ledger)
+  claim flags_the_passed(result.plan, result.list, result.flagged, result.clashing, result.ledger)
+  claim flags_the_clashed(
+    old state.clashing,
+    old state.plan,
+    result.plan,
+    result.list,
+    result.flagged,
+    result.ledger,
+  )
   claim keeps_starts(old state.plan, result.plan, result.list)
   claim adds_only_listed(old state.plan, result.plan, result.list)
   claim spaces_new_starts(old state.plan, result.plan, result.list)
@@ -208,13 +221,14 @@ pub fn Caller.restore(
   claim keeps_records((old state).full_ledger(old list), result.ledger)
 
   ledger = state.full_ledger(list)
-  saved.State { plan, is_held, flagged, unanswered, .. } = take state
+  saved.State { plan, is_held, flagged, clashing, unanswered, .. } = take state
   var caller = Caller {
     day,
     plan,
     is_held,
     ledger,
     flagged,
+    clashing,
     list,
     beeps: Countdown(now),
     last_tick: now,
@@ -225,7 +239,7 @@ pub fn Caller.restore(
 
   waiting = caller.plan.waiting_bibs()
   if is_held {
-    caller.extend_hold()
+    caller.plan.hold_until(earliest_after_hold(now))
     caller.tell("the start is still held")
   }
 
@@ -252,6 +266,7 @@ pub fn Caller.state(self) -> saved.State {
   claim result.plan == @plan
     and result.is_held == @is_held
     and result.flagged == @flagged
+    and result.clashing == @clashing
     and result.ledger == @ledger
     and result.unanswered == awaited_starts(@awaited)
 
@@ -261,6 +276,7 @@ pub fn Caller.state(self) -> saved.State {
     plan: @plan,
     is_held: @is_held,
     flagged: @flagged,
+    clashing: @clashing,
     unanswered,
     ledger: @ledger,
   }
@@ -407,6 +423,8 @@ fn Caller.report(edit self, starts: [Start], outcome: Outcome) {
   claim @news.signals == old @news.signals + starts.map(start => Signal { start, outcome })
   claim every start in starts { is_reported(@news.signals, start) }
   claim outcome is :given or identical(@ledger, old @ledger)
+  claim identical(@ledger.struck, old @ledger.struck)
+    and every id in old @ledger.confirmed { @ledger.confirmed.has(id) }
 
   @news.signals.append(signals.all_with(starts, outcome))
   @news.has_changed = true
@@ -419,7 +437,7 @@ fn Caller.report(edit self, starts: [Start], outcome: Outcome) {
 
 pub fn Caller.change_list(edit self, take list: StartList) {
   claim identical(@list, old list) and books_the_list(@plan, @list)
-  claim flags_the_passed(@plan, @list, @flagged, @ledger)
+  claim flags_the_passed(@plan, @list, @flagged, @clashing, @ledger)
 
   @list = list
   @tell("the start list now has {@list.size.with_noun("runner", "runners")}")
@@ -435,15 +453,24 @@ fn Caller.tell_lost_starts(edit self, waiting: Set<Text>) {
 // This also runs each minute, since a row that was refused may have become possible, or overdue.
 fn Caller.follow_list(edit self) {
   claim books_the_list(@plan, @list) and @awaited == old @awaited
-  claim flags_the_passed(@plan, @list, @flagged, @ledger)
+  claim flags_the_passed(@plan, @list, @flagged, @clashing, @ledger)
   claim keeps_starts(old @plan, @plan, @list) and adds_only_listed(old @plan, @plan, @list)
   claim spaces_new_starts(old @plan, @plan, @list)
+  claim every bib, row in @list {
+    if row.listed is some(listed)
+        and (old @clashing).get(bib) == listed
+        and listed + @plan.delay < @plan.next {
+      @flagged.has(bib) or needs_no_flag(row, @plan, @ledger)
+    }
+  }
+
   claim every _, row in @list { is_set_aside(@plan, row) == is_set_aside(old @plan, row) }
   claim identical(@ledger.confirmed, old @ledger.confirmed)
 
   @clear_old_flags()
   @ledger.correct_names(@list)
   said = replace(edit @warnings, Set())
+  clashed = replace(edit @clashing, Map())
   unbooked = entries.apply(edit @plan, @list)
   for at, row in unbooked {
     invariant flags_none_early(@plan, @list, @flagged)
@@ -451,15 +478,23 @@ fn Caller.follow_list(edit self) {
       if done.refusal is :passed {
         @flagged.has(done.runner.bib)
           or any start in @plan.starts { @ledger.counts_for(done.runner.bib, start) }
+          or @ledger.has_started(done.runner.bib)
+          or (@ledger.has_struck_start(done.runner.bib)
+            and clashed.get(done.runner.bib) != done.runner.listed)
+      } else if done.refusal is :too_close {
+        @clashing.get(done.runner.bib) == done.runner.listed
       }
     }
 
     bib = row.runner.bib
     match row.refusal {
-      :passed => @flag_unscheduled(row)
-      :too_close => @warnings.add(
-        "bib {bib} isn't scheduled: too close to another start on {row.runner.course}"
-      )
+      :passed => @flag_unscheduled(row, was_to_come: clashed.get(bib) == row.runner.listed)
+      :too_close => {
+        @clashing[bib] = row.minute - @plan.delay
+        @warnings.add(
+          "bib {bib} isn't scheduled: too close to another start on {row.runner.course}"
+        )
+      }
       :already_waiting(_) =>
         @warnings.add("bib {bib} has been called, and keeps that start and course")
     }
@@ -486,9 +521,14 @@ fn Caller.clear_old_flags(edit self) {
 }
 
 // Flags a listed start that passed without being called, unless its runner has had another.
-fn Caller.flag_unscheduled(edit self, row: Unbooked) {
+fn Caller.flag_unscheduled(edit self, row: Unbooked, was_to_come: Bool) {
   bib = row.runner.bib
   if @flagged.has(bib) or @plan.starts.any(start => @ledger.counts_for(bib, start)) { return }
+  if @ledger.has_started(bib) { return }
+
+  // A time that was already past when it was listed may just record the start that's struck out.
+  if not was_to_come and @ledger.has_struck_start(bib) { return }
+
   @flagged.add(bib)
   start = Start { runner: row.runner, minute: row.minute }
   @ledger.add(start)
@@ -515,11 +555,13 @@ fn Caller.extend_hold(edit self) {
   claim keeps_starts(old @plan, @plan, @list) and adds_only_listed(old @plan, @plan, @list)
   claim keeps_boxes(old @plan, @plan) and spaces_new_starts(old @plan, @plan, @list)
 
-  earliest = minute_of(@last_tick + least_notice) + 1
+  earliest = earliest_after_hold(@last_tick)
   if earliest <= @plan.next { return }
   @plan.hold_until(earliest)
   @follow_list()
 }
+
+fn earliest_after_hold(now: Duration) -> Minute { minute_of(now + least_notice) + 1 }
 
 pub fn Caller.resume(edit self) {
   claim not @is_held
@@ -689,7 +731,6 @@ pub fn Caller.mark_absent(edit self, bib: Str) {
   @plan.strike_out(row)
   @ledger.strike_out(shown)
   @news.signals.push(Signal { start: shown.start, outcome: :absent })
-  if shown.status is not :waiting { @excuse_past_time(bib) }
   @follow_list()
   @announce(@describe_standing(bib))
 }
@@ -719,16 +760,7 @@ pub fn Caller.mark_left(edit self, bib: Str) {
   if status is :absent { @ledger.add(start) }
   @ledger.confirm([start])
   @news.signals.push(Signal { start, outcome: :left })
-  @excuse_past_time(bib)
   @announce(@describe_standing(bib))
-}
-
-// Once a runner has had a start, a past time in their row may just record when they left.
-fn Caller.excuse_past_time(edit self, bib: Str) {
-  proved require any signal in @news.signals { signal.start.runner.bib == bib }
-
-  @flagged.add(bib)
-  @clear_old_flags()
 }
 
 fn Caller.refuse(edit self, bib: Str, reason: Str) {

@@ -517,6 +517,14 @@ test "a runner who is known to have left stays started when a time that clashed 
   expect caller.outcomes().words().filter(one => one.starts_with("a@")).join(" ") == outcomes
 }
 
+test "an absent runner's new time that clashes is still flagged, if it was listed beforehand" {
+  rows = [runner("a", "BLUE", 610), runner("b", "BLUE", 610)]
+  var caller = Caller(usual_day(), usual_rules, list_of([runner("a", "BLUE", 600), rows[1]]), 600m)
+  caller.mark_absent("a")
+  for now in [602m, 611m] { caller.relist(now, rows) }
+  expect caller.describe_standing("a") == "bib a: unsure, 10:10"
+}
+
 type Who = a | b | c | d | e
 type Soon = Int where 598 <= it <= 615
 

@@ -8,6 +8,8 @@ import ./signals { Answer, Outcome, Signal }
 // `latest` is the latest time that the clock has shown. `beeped` has the starts whose beep the
 // `asked` beepers haven't answered, and `signals` are those not yet compared. `passed` has each
 // start that has passed or been flagged, and what became of it, until it goes to `struck`.
+// `ruled_on` has the bibs with a passed start that the official has struck out or confirmed, and
+// `foreseen` the rows that were last seen with a time to come, and no start.
 pub data Model {
   rules: Rules,
   rows: List<Runner>,
@@ -24,6 +26,8 @@ pub data Model {
   passed: List<Standing> = [],
   struck: List<Start> = [],
   set_aside: List<Runner> = [],
+  ruled_on: List<Text> = [],
+  foreseen: List<Runner> = [],
 }
 
 pub fn Model.new(rules: Rules, rows: [Runner], now: Duration) -> Model {
@@ -91,7 +95,7 @@ pub fn Model.mark_absent(edit self, bib: Str) {
     @starts.retain(other => other != start)
   } else {
     @passed.retain(one => one.start != start)
-    @flagged.push(bib)
+    @ruled_on.push(bib)
   }
 
   @struck.push(start)
@@ -109,18 +113,19 @@ pub fn Model.mark_left(edit self, bib: Str) {
     @passed.retain(one => one.start != start)
     @passed.push(Standing { start, status: :started })
     @report([start], :left)
-    @flagged.push(bib)
-    @follow_rows()
+    @ruled_on.push(bib)
   }
 }
 
 fn Model.has_had_a_start(self, bib: Str) -> Bool {
   @starts.any(start => start.runner.bib == bib and @passed.any(one => is_same(one.start, start)))
+    or @passed.any(one => one.start.runner.bib == bib and one.status is :started)
 }
 
 // Names never change in these races, so a row is unchanged if it equals the start's runner.
 fn Model.follow_rows(edit self) {
   @starts = @starts.filter(start => start.minute < @next + @rules.boxes or @rows.has(start.runner))
+  foreseen = replace(edit @foreseen, [])
   for row in copy @rows {
     @set_aside.retain(was => was.bib != row.bib or was == row)
     listed = row.listed else continue
@@ -130,8 +135,10 @@ fn Model.follow_rows(edit self) {
 
     start = Start { runner: row, minute: listed + @delay }
     if start.minute >= @next {
-      if @is_vacant(row.course, start.minute) { @starts.push(start) }
+      if @is_vacant(row.course, start.minute) { @starts.push(start) } else { @foreseen.push(row) }
     } else if not @flagged.has(row.bib) and not @has_had_a_start(row.bib) {
+      is_backdated = not foreseen.any(was => was.bib == row.bib and was.listed == listed)
+      if is_backdated and @ruled_on.has(row.bib) { continue }
       @flagged.push(row.bib)
       @pass([start])
       @report([start], :unscheduled)

@@ -2,7 +2,8 @@
 import ./entries { is_booked, is_listed }
 import ./ledger { Ledger, StartId, is_counted }
 import ./schedule {
-  Runner, Schedule, Start, has_room, has_room_to_swap, has_start, is_same_entry, is_set_aside,
+  Minute, Runner, Schedule, Start, has_room, has_room_to_swap, has_start, is_same_entry,
+  is_set_aside,
 }
 import ./start_list { StartList }
 
@@ -24,23 +25,55 @@ spec fn is_blocked(plan: Schedule, list: StartList, row: Runner, minute: Int) ->
   }
 }
 
-// A row whose time has passed is flagged, unless it was booked or set aside, or its runner has
-// another start that's to come or isn't struck out.
+// An unscheduled time that has passed is flagged, and one that's to come is kept as a clash. If a
+// passed start of its runner's is struck out, `flags_the_clashed` says when it's flagged.
 pub spec fn flags_the_passed(
   plan: Schedule,
   list: StartList,
   flagged: Set<Text>,
+  clashing: Map<Text, Minute>,
   known: Ledger,
 ) -> Bool {
   flags_none_early(plan, list, flagged) and every bib, row in list {
-    if row.listed is some(listed) and listed + plan.delay < plan.next {
-      flagged.has(bib)
-        or is_booked(plan, row)
-        or is_set_aside(plan, row)
-        or plan.upcoming(bib) is not none
-        or any start in plan.starts { known.counts_for(bib, start) }
+    if row.listed is some(listed) {
+      if listed + plan.delay < plan.next {
+        flagged.has(bib) or needs_no_flag(row, plan, known) or known.has_struck_start(bib)
+      } else {
+        clashing.get(bib) == listed or is_dealt_with(row, plan)
+      }
     }
   }
+}
+
+// A time that clashed while it was to come is flagged once it has passed.
+pub spec fn flags_the_clashed(
+  clashed: Map<Text, Minute>,
+  before: Schedule,
+  after: Schedule,
+  list: StartList,
+  flagged: Set<Text>,
+  known: Ledger,
+) -> Bool {
+  every bib, row in list {
+    if row.listed is some(listed)
+        and clashed.get(bib) == listed
+        and listed + before.delay >= before.next
+        and listed + after.delay < after.next {
+      flagged.has(bib) or needs_no_flag(row, after, known)
+    }
+  }
+}
+
+// The row was booked or set aside, or its runner has another start to come.
+spec fn is_dealt_with(row: Runner, plan: Schedule) -> Bool {
+  is_booked(plan, row) or is_set_aside(plan, row) or plan.upcoming(row.bib) is not none
+}
+
+// Or else they've had another start, which isn't struck out.
+pub spec fn needs_no_flag(row: Runner, plan: Schedule, known: Ledger) -> Bool {
+  is_dealt_with(row, plan)
+    or known.has_started(row.bib)
+    or any start in plan.starts { known.counts_for(row.bib, start) }
 }
 
 // A row that's still to come has no flag, so one for an earlier time can't stand in for its own.

@@ -5,7 +5,7 @@ import json { Json }
 import time
 import ./ledger { Ledger }
 import ./race_day { unknown_minute }
-import ./schedule { Rules, Runner, Schedule, Start }
+import ./schedule { Minute, Rules, Runner, Schedule, Start }
 import ./start_list { StartList }
 
 // `unanswered` has the starts whose beep had been sent, and not yet confirmed.
@@ -14,6 +14,7 @@ pub data State {
   plan: Schedule,
   is_held: Bool,
   flagged: Set<Text>,
+  clashing: Map<Text, Minute> = Map(),
   unanswered: List<Start>,
   ledger: Ledger?,  // none in an older state folder
 }
