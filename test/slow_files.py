@@ -1,0 +1,38 @@
+#!/usr/bin/env python3
+"""Sends output to files that are slow, as on a share that hangs."""
+from concurrent.futures import ThreadPoolExecutor
+
+from race import Race
+
+
+def slowing(race, name, calls, delay):
+    """With -D, the program is still this script's child, and so is killed at the end."""
+    return [
+        "strace", "-D", "-f", "-o", "trace", "-P", str((race.folder / name).resolve()),
+        "-e", f"inject={calls}:delay_enter={delay}"]
+
+
+def slow_write_before_a_beep(race, name, command):
+    caller = race.caller(under=slowing(race, name, "write,writev", "5s"))
+    race.wait_until(-6)
+    race.beeper()
+    race.board(1)
+    race.wait_until(-3)
+    caller.stdin.write(command)
+    race.expect("caller.stdout", ",1,Ann")
+    assert "10:00,given,1,Ann,BLUE," in race.read("caller.stdout"), race.read("caller.stdout")
+    assert "NO CONNECTION" not in race.read("beeper.stderr") + race.read("board.stdout")
+
+
+def run(index, case):
+    check, *arguments = case
+    with Race(f"slow{index}", ["1,Ann,Blue,10:00", "3,Cy,Red,11:30"], 12, index) as race:
+        check(race, *arguments)
+
+
+cases = [
+    (slow_write_before_a_beep, "caller.stdout", b"absent 3\n"),
+    (slow_write_before_a_beep, "caller.stderr", b"status\n"),
+]
+with ThreadPoolExecutor(len(cases)) as pool:
+    list(pool.map(run, range(len(cases)), cases))
