@@ -1,5 +1,7 @@
 #!/usr/bin/env python3
 """Sends output to files that are slow, as on a share that hangs."""
+import socket
+import time
 from concurrent.futures import ThreadPoolExecutor
 
 from race import Race
@@ -24,6 +26,34 @@ def slow_write_before_a_beep(race, name, command):
     assert "NO CONNECTION" not in race.read("beeper.stderr") + race.read("board.stdout")
 
 
+def caller_never_waits_for(race, name):
+    """Whatever call it makes on that file, and for whatever reason, it keeps answering."""
+    caller = race.caller(under=slowing(race, name, "all", "2s"))
+    race.wait_until(-2)
+    commands = [
+        "status", "absent 3", "late 3", "left 1", "late 1", "swap 1 3", "where 1", "hold", "resume",
+        "nonsense"]
+    with socket.create_connection(race.address.split(":"), timeout=1) as beeper:
+        replies = beeper.makefile()
+        for command in commands:
+            caller.stdin.write(f"{command}\n".encode())
+            for _ in range(10):
+                beeper.sendall(b'{"clock":0}\n')
+                assert any("alive" in line for line in replies)
+                time.sleep(0.1)
+    assert race.read(name)
+
+
+def beeper_never_waits_for(race, name):
+    race.wait_until(-4)
+    race.beeper(under=slowing(race, name, "write,writev", "5s"))
+    race.wait_until(-3)
+    race.caller()
+    race.expect("caller.stdout", ",1,Ann")
+    assert "10:00,given,1,Ann,BLUE," in race.read("caller.stdout"), race.read("caller.stdout")
+    race.expect(name, "NO CONNECTION")
+
+
 def run(index, case):
     check, *arguments = case
     with Race(f"slow{index}", ["1,Ann,Blue,10:00", "3,Cy,Red,11:30"], 12, index) as race:
@@ -33,6 +63,9 @@ def run(index, case):
 cases = [
     (slow_write_before_a_beep, "caller.stdout", b"absent 3\n"),
     (slow_write_before_a_beep, "caller.stderr", b"status\n"),
+    (caller_never_waits_for, "caller.stdout"),
+    (caller_never_waits_for, "caller.stderr"),
+    (beeper_never_waits_for, "beeper.stderr"),
 ]
 with ThreadPoolExecutor(len(cases)) as pool:
     list(pool.map(run, range(len(cases)), cases))
