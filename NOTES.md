@@ -40,6 +40,7 @@ The official
 - A hold delays everyone who is still to start by the same whole minutes, which are never made up. One that's typed during a stall begins at its end.
 - A hold costs no time while the boxes are empty and nobody is due to be called. After `resume`, the next start is at least 10 s away.
 - A reply comes after its change is saved, or after a warning that it wasn't. The report is written first, then the state, and then the replies. One that hangs delays those after it, but not the commands, the beeps or the boards.
+- A stop waits for those writes. If they hang, a further Ctrl-C ends it after 200 ms, and SIGTERM does after 5 s.
 - The start goes on while saves fail, and a restart knows only what was saved. If `resume` wasn't, the start is held again, and those who have left since are waiting again. If a swap wasn't, both runners have their old minutes again.
 
 Swaps

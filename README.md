@@ -53,9 +53,11 @@ For the results team, `tmp/main starts --state race` prints each runner's standi
 
 The exit code is 2 if a command can't run, and 3 if the report or the last save couldn't be written.
 
+The report, the state, and the caller's and beeper's messages may go to a slow disk, at no cost to a beep. A beeper's bell and a board's screen can't, since writing those on standard output is that device's job. Keep them on a terminal.
+
 ## What's proved
 
-These hold of the caller's decisions, whatever times, lists, commands and answers it's given. That the running program hands those over, and does so every second, is only tested. Nothing proves that a slow disk or output can't delay a beep, and REVIEWS.md has a case where it does.
+These hold of the caller's decisions, whatever times, lists, commands and answers it's given. That the running program hands those over, and does so every second, is only tested. So is that a slow disk or output delays no beep.
 
 A restart and `starts` know only what was last saved, and saving is only tested. While saves fail, a crash can undo a swap or a `resume`. A runner who has left may then be shown as waiting, and be started again.
 
@@ -86,7 +88,7 @@ Nothing can cover a delay after that last reading, such as a freeze in that very
 - Every start that falls due is passed on for the report, at the latest when the caller sees that 3 s have passed. So is each one that a saved state left unanswered, or that fell due while the caller wasn't running.
 - A runner whose listed time passes, and who has no start at all, is flagged as missed, even if they were flagged for an earlier time. For a runner whose passed start was struck out, that's proved only of a time that clashed while it was still to come.
 - A start counts as given only if a beeper that was connected at the time says that it played that minute's long beep, and one such answer in time is enough. The beeper says so only after it has written the bell to its terminal.
-- Rows that pile up behind a slow output are all kept, and a state is saved only after the attempt to write the rows that came with it. The task that writes them never waits for a save or for the official's terminal. Writing and syncing them is only tested.
+- Rows that pile up behind a slow output are all kept, and a state is saved only after the attempt to write the rows that came with it. The thread that writes them never waits for a save or for the official's terminal. Writing and syncing them is only tested.
 
 **The standings.** These go by bib, so a bib that's given to someone else still counts as one runner. It's only tested that a given beep makes its runners `started`, that a struck-out start stops counting, and which start an absent runner is shown with. So is that a runner whose passed start was struck out or confirmed gets no `MISSED` row when their row changes to a past time.
 
@@ -105,4 +107,4 @@ Besides what's named above: the JSON on the wire and on disk, converting between
 
 - Generated races compare the caller with a plain model after every step, for 1 to 4 boxes and intervals of 1 to 4 minutes. They have list changes, the official's commands, stalls, clocks that go back, crashes, failing disks, and beepers that skip, answer late or say nothing. At the end the report is checked against the bells that rang.
 - The whole program runs on simulated machines, with failing disks, power cuts, freezes and a broken network.
-- Real processes are frozen across a start, and one race has 10,000 runners. The scripts need Python 3 and strace.
+- Real processes are frozen across a start, or write to slow files, and one race has 10,000 runners. The scripts need Python 3 and strace.

@@ -10,7 +10,7 @@ pub type Update = changed(StartList) | unusable(Text)
 
 type Reading = contents(Text) | unreadable(Text)
 
-pub shared port Updates = queue.Queue<Update> { handle }
+pub locked port Updates = queue.Queue<Update> { handle }
 
 pub fn updates(take request: queue.Request<Update>) -> queue.Response<Update> {
   Updates.handle(request)

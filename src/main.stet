@@ -11,9 +11,9 @@ import zone
 import ./beeper
 import ./board
 import ./caller { Caller }
-import ./devices { Devices }
 import ./entries
 import ./race_day { RaceDay }
+import ./recorder
 import ./results
 import ./saved
 import ./schedule { Minutes, Rules, Schedule }
@@ -83,14 +83,13 @@ fn call(list_path: Path, options: Call) -> u8 {
   earlier = saved.load(folder, day.date, rules)
   if earlier is some(state) { confirm_list(edit file, list_path, day, state.plan) }
 
-  devices = Devices(net.listen(options.listen.host, options.listen.port))
   now = day.time_at(Clock.now())
   caller = match earlier {
     some(state) => Caller.restore(day, state, file.list, now)
     none => Caller(day, rules, file.list, now)
   }
 
-  if start_line.run(caller, devices, list_path, file.contents, folder) { 0 } else { 3 }
+  if start_line.run(caller, options.listen, list_path, file.contents, folder) { 0 } else { 3 }
 }
 
 // This needs no lock, since a save replaces the whole file at once.
@@ -106,7 +105,7 @@ fn run(command: Command) -> u8 {
   match command {
     :call(list, options) => return call(list.path(), options)
     :board(box, device) => board.run(device.caller, box)
-    :beeper(device) => beeper.run(device.caller)
+    :beeper(device) => recorder.with_notices(() => beeper.run(device.caller))
     :starts(options) => print_starts(options.state.path())
   }
 

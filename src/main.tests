@@ -5,6 +5,7 @@ import server/scenarios {
   move_clock, partition, read_file, remove_file, run_command, set_disk_fault, start_command, wait,
   write, write_file,
 }
+import unix
 import ./protocol
 
 const usual_list = """
@@ -516,6 +517,24 @@ test "a stop saves what an earlier save couldn't" with scenarios {
   })
 }
 
+test "a stop that hangs is ended by another signal, unless that comes at once" with scenarios {
+  kind = each(unix.SignalKind.int, unix.SignalKind.term)
+  with_list(() => {
+    caller = start_caller()
+    wait(1s)
+    set_disk_fault(:stalled("state"))
+    for pause in [50ms, 6s] {
+      caller.signal(kind)
+      wait(pause)
+    }
+
+    expect caller.exit_code() is none
+    caller.signal(kind)
+    expect caller.wait_for_exit(1s) == kind.exit_code()
+    set_disk_fault(:ok)
+  })
+}
+
 fn refusal(options: Str) -> Text {
   caller = start_caller(options)
   expect caller.wait_for_exit(1s) == 2
@@ -527,6 +546,7 @@ test "a state that's in use, another race's or damaged is refused" with scenario
     first = start_caller()
     wait(1s)
     expect refusal("").contains("another caller is using")
+    expect run_command("call list.csv --listen 127.0.0.1:8090 --state other").exit_code == 2
     _ = ask(first, "quit")
     for options in ["--date 2027-03-02", "--interval 3"] {
       expect refusal(options).contains("is for --date 2027-03-01 --boxes 3 --interval 2")

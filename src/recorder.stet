@@ -1,26 +1,27 @@
-// Does the caller's writing, so that a slow reader or disk delays no beep. A batch passes through a
-// task for its rows, one for its state and one for its notices. In that order, a crash may repeat a
-// row but can't lose one, and can't undo what the official has been told.
+// Does the writing, so that a slow reader or disk delays no beep. A batch passes through a thread
+// for its rows, one for its state and one for its notices. In that order, a crash may repeat a row
+// but can't lose one, and can't undo what the official has been told. Tasks wouldn't do, since a
+// slow print or rename stops every task of its thread, even in `cores.without_blocking`.
 import cores
-import exec
 import io
-import net
 import printf
 import tasks
+import unix
 import ./saved
 
 pub data Batch { report: Text = "", state: saved.State? = none, notices: List<Text> = [] }
 
 const posted = tasks.Notify.new()
 
-pub shared port Outbox = Backlog { post, close, is_ready, collect }
-shared port Unsaved = Backlog { post, close, is_ready, collect }
-shared port Unsaid = Backlog { post, close, is_ready, collect }
+pub locked port Outbox = Backlog { post, close, has_closed, is_ready, collect }
+locked port Unsaved = Backlog { post, close, is_ready, collect }
+locked port Unsaid = Backlog { post, close, is_ready, collect }
 
-// Whatever is posted while a task is busy is merged into one batch.
-pub type Backlog { batch: Batch? = none, is_closed: Bool = false }
+default Outbox = Backlog {}
+default Unsaid = Backlog {}
 
-pub fn Backlog.new() -> Backlog { Backlog {} }
+// Whatever is posted while a thread is busy is merged into one batch.
+type Backlog { batch: Batch? = none, is_closed: Bool = false }
 
 fn Backlog.post(edit self, take more: Batch) {
   // No row is lost in a merge, and the latest state is the one that's kept.
@@ -45,25 +46,55 @@ fn Backlog.close(edit self) {
   posted.wake_all()
 }
 
+fn Backlog.has_closed(self) -> Bool { @is_closed }
+
 fn Backlog.is_ready(self) -> Bool { @is_closed or @batch is not none }
 
 fn Backlog.collect(edit self) -> Batch? { @batch.take() }
 
-// Writes what's posted until the outbox is closed, and returns whether all of it was written.
-pub fn record(state_folder: Path) -> Bool {
-  claim never uses Unsaved.post except [write_reports]
-  claim never uses files except [save_states, io.sync]
+// Returns false if the wait is canceled.
+pub fn wait_until_closed() -> Bool { posted.wait_until(forever, () => Outbox.has_closed()) }
 
-  with Unsaved = Backlog(), Unsaid = Backlog() {
-    (is_report_whole, is_saved, _) =
-      tasks.all(() => write_reports(), () => save_states(state_folder), () => say_notices())
-    is_report_whole and is_saved
+locked port Losses = Tally { add, is_zero }
+
+type Tally { count: Int = 0 }
+
+fn Tally.add(edit self) { @count += 1 }
+
+fn Tally.is_zero(self) -> Bool { @count == 0 }
+
+// Writes what `body` posts to the outbox, and returns whether all of it was written.
+pub fn record<E: Copy>(state_folder: Path, body: concurrent fn() fails E) -> Bool {
+  claim never uses Unsaved.post except [write_reports]
+  claim never uses files except [body, save_states, io.sync]
+
+  with Unsaved = Backlog {}, Losses = Tally {} {
+    cores.each(4, core => match core {
+      0 => {
+        body()
+        Outbox.close()
+      }
+      1 => if not write_reports() { Losses.add() }
+      2 => if not save_states(state_folder) { Losses.add() }
+      else => say_notices()
+    })
+
+    Losses.is_zero()
   }
+}
+
+// Writes what `body` passes to `tell`, for a command that has no report or state.
+pub fn with_notices<E: Copy>(body: concurrent fn() fails E) {
+  cores.each(2, core => {
+    if core == 1 { return say_notices() }
+    body()
+    Unsaid.close()
+  })
 }
 
 fn write_reports() -> Bool {
   // The report waits for neither the state's disk nor the official's terminal.
-  claim saved.save never called and Official.say never called
+  claim saved.save never called and say never called
 
   // A state is passed on only after the rows that came with it have gone to the report.
   claim before Unsaved.post(passed) {
@@ -85,7 +116,7 @@ fn write_reports() -> Bool {
 }
 
 fn save_states(folder: Path) -> Bool {
-  claim Official.say never called
+  claim say never called
   claim before saved.save(_, state) {
     last Unsaved.collect returned some(batch) and batch.state == state
   }
@@ -102,17 +133,16 @@ fn save_states(folder: Path) -> Bool {
 }
 
 fn say_notices() {
-  official = Official()
   while posted.wait_until(forever, () => Unsaid.is_ready()) {
     batch = Unsaid.collect() else break
-    official.say(batch.notices)
+    say(batch.notices)
   }
 }
 
 // A save that fails is made up for by the next, which comes within a minute or at the stop.
 fn save(folder: Path, state: saved.State) -> Bool {
-  cores.without_blocking(() => saved.save(folder, state)) catch e {
-    warn("NOT SAVED, so a restart would forget the latest changes: {e}")
+  saved.save(folder, state) catch e {
+    tell("NOT SAVED, so a restart would forget the latest changes: {e}")
     return false
   }
 
@@ -123,7 +153,7 @@ fn save(folder: Path, state: saved.State) -> Bool {
 fn write_report(rows: Str) -> Bool {
   if rows.is_empty() { return true }
   write_durably(rows) catch e {
-    for row in rows.lines() { warn("not in the report ({e.reason}): {row}") }
+    for row in rows.lines() { tell("not in the report ({e.reason}): {row}") }
     return false
   }
 
@@ -136,19 +166,11 @@ fn write_durably(rows: Str) {
   io.sync("/dev/stdout") catch io.Error { reason: :not_file | :denied, .. } {}
 }
 
-fn warn(take notice: Text) { Unsaid.post(Batch { notices: [notice] }) }
-
-// Standard error. A plain print would stop every task while the terminal is paused.
-type Official { stream: net.ConnId? }
-
-fn Official.new() -> Official {
-  Official { stream: if Exec.standard_stream(:error) is :ok(stream) { stream } else { none } }
-}
+pub fn tell(take notice: Text) { Unsaid.post(Batch { notices: [notice] }) }
 
 // This is one write, so that a reply can't get through without the warning before it.
-fn Official.say(self, notices: [Text]) {
+fn say(notices: [Text]) {
   if notices.is_empty() { return }
   lines = notices.map(notice => printf.replace_control_chars(notice)).join("\n")
-  stream = @stream else return io.print_error(lines)
-  _ = Net.write(stream, lines + "\n")  // If this fails, there's nowhere left to say so.
+  _ = Stderr.write(lines + "\n")  // If this fails, there's nowhere left to say so.
 }

@@ -1,5 +1,6 @@
 // The event loop, which connects the caller to the clock, the start list, the devices and the
 // official.
+import net
 import queue
 import sockets
 import tasks
@@ -9,7 +10,7 @@ import ./commands
 import ./devices { Devices }
 import ./lines { Lines }
 import ./list_watcher { Updates }
-import ./recorder { Backlog, Batch, Outbox }
+import ./recorder { Batch, Outbox }
 import ./signals
 
 type StartLine {
@@ -22,30 +23,40 @@ type StartLine {
 
 // Calls the start until it's told to stop. Returns whether everything was recorded.
 pub fn run(
-  take caller: Caller,
-  take devices: Devices,
+  caller: Caller,
+  address: net.Address,
   list_path: Path,
   list_contents: Str,
   state_folder: Path,
 ) -> Bool {
-  day = copy caller.day
-  var line = StartLine { caller, devices, typed: Lines() }
-  with Outbox = Backlog(), Updates = queue.Queue<list_watcher.Update>.new(1) {
-    Outbox.post(Batch { report: signals.report_header })
-    (_, is_recorded) = tasks.all(
-      () => {
-        sockets.receive_signals([:int, :term], stops => {
+  with Updates = queue.Queue<list_watcher.Update>.new(1) {
+    sockets.receive_signals([:int, :term], stops => {
+      tasks.cancel_when(
+        () => recorder.record(state_folder, () => {
+          devices = Devices(net.listen(address.host, address.port))
+          var line = StartLine { caller: copy caller, devices, typed: Lines() }
+          Outbox.post(Batch { report: signals.report_header })
           tasks.cancel_when(
             () => line.call(stops),
-            () => list_watcher.watch(list_path, list_contents, day),
+            () => list_watcher.watch(list_path, list_contents, caller.day),
           )
-        })
+        }),
+        () => abort_if_stopped_again(stops),
+      )
+    })
+  }
+}
 
-        Outbox.close()
-      },
-      () => recorder.record(state_folder),
-    )
-    is_recorded
+// A stop waits for the last writes, which may have hung.
+fn abort_if_stopped_again(stops: sockets.SignalQueue) {
+  if not recorder.wait_until_closed() { return }
+  stopped_at = Clock.monotonic()
+  while stops.next() is some(signal) {
+    // A parent process may pass on the signal that the caller has just had.
+    echo_time = if signal is :int { 200ms } else { 5s }
+    if Clock.monotonic() - stopped_at < echo_time { continue }
+    Signals.exit_with_signal(signal)
+    tasks.quit(signal.exit_code())
   }
 }
 

@@ -26,9 +26,9 @@ def slow_write_before_a_beep(race, name, command):
     assert "NO CONNECTION" not in race.read("beeper.stderr") + race.read("board.stdout")
 
 
-def caller_never_waits_for(race, name):
-    """Whatever call it makes on that file, and for whatever reason, it keeps answering."""
-    caller = race.caller(under=slowing(race, name, "all", "2s"))
+def caller_never_waits_for(race, name, calls):
+    """Whichever command leads to those calls on that file, it keeps answering."""
+    caller = race.caller(under=slowing(race, name, calls, "2s"))
     race.wait_until(-2)
     commands = [
         "status", "absent 3", "late 3", "left 1", "late 1", "swap 1 3", "where 1", "hold", "resume",
@@ -41,7 +41,7 @@ def caller_never_waits_for(race, name):
                 beeper.sendall(b'{"clock":0}\n')
                 assert any("alive" in line for line in replies)
                 time.sleep(0.1)
-    assert race.read(name)
+    assert "DELAYED" in race.read("trace")
 
 
 def beeper_never_waits_for(race, name):
@@ -63,8 +63,9 @@ def run(index, case):
 cases = [
     (slow_write_before_a_beep, "caller.stdout", b"absent 3\n"),
     (slow_write_before_a_beep, "caller.stderr", b"status\n"),
-    (caller_never_waits_for, "caller.stdout"),
-    (caller_never_waits_for, "caller.stderr"),
+    (caller_never_waits_for, "caller.stdout", "all"),
+    (caller_never_waits_for, "caller.stderr", "all"),
+    (caller_never_waits_for, "state", "/rename|sync"),
     (beeper_never_waits_for, "beeper.stderr"),
 ]
 with ThreadPoolExecutor(len(cases)) as pool:
