@@ -1,0 +1,52 @@
+#!/usr/bin/env python3
+"""Cuts the report's rows short. A limit on file size stands in for a full disk."""
+import csv
+import resource
+import signal
+import subprocess
+
+from race import Race
+
+# This makes the report larger than the state, which can then still be saved.
+PADDING = "earlier\n" * 20_000
+
+
+class Caller:
+    def __init__(self, race, **options):
+        self.report = race.folder / "report.csv"
+        if not self.report.exists():
+            self.report.write_text(PADDING)
+        with open(self.report, "a") as report:
+            self.process = race.caller(
+                stdout=report, stderr=subprocess.PIPE, restore_signals=False, **options)
+        self.ask("where 1")
+
+    def ask(self, command, room=None):
+        """Gives the report that many more bytes, and returns the rows shown to the official."""
+        limit = resource.RLIM_INFINITY if room is None else self.report.stat().st_size + room
+        resource.prlimit(self.process.pid, resource.RLIMIT_FSIZE, (limit, resource.RLIM_INFINITY))
+        self.process.stdin.write(f"{command}\n".encode())
+        shown = []
+        for line in map(bytes.decode, self.process.stderr):
+            if line.startswith("bib "):
+                return list(csv.reader(shown))
+            if line.startswith("not in the report"):
+                shown.append(line.partition("): ")[2])
+        raise AssertionError("the caller has ended")
+
+    def rows(self):
+        with open(self.report, newline="", encoding="utf-8") as report:
+            report.seek(len(PADDING))
+            return list(csv.reader(report, strict=True))
+
+
+signal.signal(signal.SIGXFSZ, signal.SIG_IGN)
+
+with Race("one_cut", ["1,Ann,Blue,10:00", "2,Bo,Red,10:01"], 600) as race:
+    caller = Caller(race)
+    assert caller.ask("absent 1", room=15) == [["10:00", "ABSENT", "1", "Ann", "BLUE", ""]]
+    assert caller.ask("absent 2") == []
+    assert caller.rows()[1:] == [
+        ["10:00", "ABSENT", "1", ""], ["10:01", "ABSENT", "2", "Bo", "RED", ""]], caller.rows()
+    caller.process.stdin.write(b"quit\n")
+    assert caller.process.wait(30) == 3
