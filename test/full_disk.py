@@ -1,6 +1,7 @@
 #!/usr/bin/env python3
 """Cuts the report's rows short. A limit on file size stands in for a full disk."""
 import csv
+import itertools
 import resource
 import signal
 import subprocess
@@ -40,6 +41,34 @@ class Caller:
             return list(csv.reader(report, strict=True))
 
 
+def cut_at_every_byte(race, is_restarted=False, **options):
+    """A second write is cut too, so that whatever ends the first is itself cut at each byte."""
+    race.write_list(['1,"Å, ""Ann"" \u0800\ud7a3𠮷",Blue,9:00', '2,"Lind, Bo",Red,9:00'])
+    runners = {"1": ['Å, "Ann" \u0800\ud7a3𠮷', "BLUE"], "2": ["Lind, Bo", "RED"]}
+    commands = {bib: itertools.cycle(["absent", "left"]) for bib in runners}
+    caller = Caller(race, **options)
+
+    def add_row(bib, room):
+        command = next(commands[bib])
+        row = ["09:00", command.upper(), bib, *runners[bib], ""]
+        shown = caller.ask(f"{command} {bib}", room)
+        if shown and room is not None:
+            assert shown == [row], shown
+        else:
+            assert not shown and caller.rows()[-1] == row, caller.rows()[-2:]
+
+    for room, more_room in itertools.product(range(52), [0] if is_restarted else range(7)):
+        add_row("1", room)
+        add_row("1", more_room)
+        if is_restarted:
+            caller.process.kill()
+            caller.process.wait()
+            caller = Caller(race, **options)
+            assert caller.rows()[-1] == caller.rows()[0], caller.rows()[-2:]
+        add_row("2", None)
+    assert [] not in caller.rows()
+
+
 signal.signal(signal.SIGXFSZ, signal.SIG_IGN)
 
 with Race("one_cut", ["1,Ann,Blue,10:00", "2,Bo,Red,10:01"], 600) as race:
@@ -50,3 +79,9 @@ with Race("one_cut", ["1,Ann,Blue,10:00", "2,Bo,Red,10:01"], 600) as race:
         ["10:00", "ABSENT", "1", ""], ["10:01", "ABSENT", "2", "Bo", "RED", ""]], caller.rows()
     caller.process.stdin.write(b"quit\n")
     assert caller.process.wait(30) == 3
+
+with Race("every_cut", [], 600) as race:
+    cut_at_every_byte(race)
+
+with Race("restarted", [], 600) as race:
+    cut_at_every_byte(race, is_restarted=True)
