@@ -16,6 +16,7 @@
 10. A swap moves both runners or neither, even across a restart, and never moves anyone else.
 11. No new start is within the interval of a called runner whom the list then has on that course.
 12. Once the official has struck out or confirmed a passed start, changing its row to a past time never gets that runner reported as missed.
+13. Every report row is whole, or is shown to the official.
 
 ## Other rules
 The start list

@@ -44,6 +44,8 @@ The report is CSV on standard output. `UNCONFIRMED` means that the beep may or m
     10:04,LEFT,4,Di Strand,BLUE,
     10:06,MISSED,3,Cy Holm,BLUE,the caller was stalled
 
+Rows that can't be written are shown to the official as "not in the report". A full disk may leave the first part of one in the file, perhaps with a wrong last letter. That part is ended before the next row is added, even by a restart that appends to the same file. But a restart can't do so if it may not read the file, and no run can if the report goes through a pipe. A row that failed is lost if the caller is killed before showing it, or standard error fails too, so keep that on a terminal.
+
 For the results team, `tmp/main starts --state race` prints each runner's standing as it was last saved, whether or not the caller is running. That's `waiting`, `started`, `unsure` or `absent`, and NOTES.md has the rules. An unsure runner may be in the forest.
 
     bib,name,course,start,status
@@ -88,7 +90,7 @@ Nothing can cover a delay after that last reading, such as a freeze in that very
 - Every start that falls due is passed on for the report, at the latest when the caller sees that 3 s have passed. So is each one that a saved state left unanswered, or that fell due while the caller wasn't running.
 - A runner whose listed time passes, and who has no start at all, is flagged as missed, even if they were flagged for an earlier time. For a runner whose passed start was struck out, that's proved only of a time that clashed while it was still to come.
 - A start counts as given only if a beeper that was connected at the time says that it played that minute's long beep, and one such answer in time is enough. The beeper says so only after it has written the bell to its terminal.
-- Rows that pile up behind a slow output are all kept, and a state is saved only after the attempt to write the rows that came with it. The thread that writes them never waits for a save or for the official's terminal. Writing and syncing them is only tested.
+- Rows that pile up behind a slow output are all kept, and a state is saved only after the attempt to write the rows that came with it. The thread that writes them never waits for a save or for the official's terminal. Writing and syncing them is only tested, and so is that each is whole or shown to the official.
 
 **The standings.** These go by bib, so a bib that's given to someone else still counts as one runner. It's only tested that a given beep makes its runners `started`, that a struck-out start stops counting, and which start an absent runner is shown with. So is that a runner whose passed start was struck out or confirmed gets no `MISSED` row when their row changes to a past time.
 
@@ -107,4 +109,4 @@ Besides what's named above: the JSON on the wire and on disk, converting between
 
 - Generated races compare the caller with a plain model after every step, for 1 to 4 boxes and intervals of 1 to 4 minutes. They have list changes, the official's commands, stalls, clocks that go back, crashes, failing disks, and beepers that skip, answer late or say nothing. At the end the report is checked against the bells that rang.
 - The whole program runs on simulated machines, with failing disks, power cuts, freezes and a broken network.
-- Real processes are frozen across a start, or write to slow files, and one race has 10,000 runners. The scripts need Python 3 and strace.
+- Real processes are frozen across a start, or write to slow or full files, and one race has 10,000 runners. The scripts need Python 3 and strace.

@@ -7,6 +7,7 @@ import io
 import printf
 import tasks
 import unix
+import ./report_output { ReportOutput }
 import ./saved
 
 pub data Batch { report: Text = "", state: saved.State? = none, notices: List<Text> = [] }
@@ -66,7 +67,7 @@ fn Tally.is_zero(self) -> Bool { @count == 0 }
 // Writes what `body` posts to the outbox, and returns whether all of it was written.
 pub fn record<E: Copy>(state_folder: Path, body: concurrent fn() fails E) -> Bool {
   claim never uses Unsaved.post except [write_reports]
-  claim never uses files except [body, save_states, io.sync]
+  claim never uses files except [body, save_states, io.sync, files.read]
 
   with Unsaved = Backlog {}, Losses = Tally {} {
     cores.each(4, core => match core {
@@ -100,14 +101,14 @@ fn write_reports() -> Bool {
   claim before Unsaved.post(passed) {
     last Outbox.collect returned some(batch)
       and batch.state == passed.state
-      and last write_report(rows) returned _
+      and last write_report(_, rows) returned _
       and rows == batch.report
   }
 
-  var is_whole = true
+  var output = ReportOutput(), is_whole = true
   while posted.wait_until(forever, () => Outbox.is_ready()) {
     batch = Outbox.collect() else break
-    if not write_report(batch.report) { is_whole = false }
+    if not write_report(edit output, batch.report) { is_whole = false }
     Unsaved.post(Batch { state: batch.state, notices: batch.notices })
   }
 
@@ -150,20 +151,14 @@ fn save(folder: Path, state: saved.State) -> Bool {
 }
 
 // The start goes on without its report, whose rows are then shown to the official instead.
-fn write_report(rows: Str) -> Bool {
+fn write_report(edit output: ReportOutput, rows: Str) -> Bool {
   if rows.is_empty() { return true }
-  write_durably(rows) catch e {
+  output.add(rows) catch e {
     for row in rows.lines() { tell("not in the report ({e.reason}): {row}") }
     return false
   }
 
   true
-}
-
-// A pipe or a terminal has nothing to sync, and another user's file can't be opened for it.
-fn write_durably(rows: Str) {
-  io.write_stdout(rows)
-  io.sync("/dev/stdout") catch io.Error { reason: :not_file | :denied, .. } {}
 }
 
 pub fn tell(take notice: Text) { Unsaid.post(Batch { notices: [notice] }) }

@@ -1,6 +1,7 @@
 #!/usr/bin/env python3
 """Cuts the report's rows short. A limit on file size stands in for a full disk."""
 import csv
+import ctypes
 import itertools
 import resource
 import signal
@@ -12,14 +13,24 @@ from race import Race
 PADDING = "earlier\n" * 20_000
 
 
+def obey_file_modes():
+    """Gives up root's right to read any file. Other users don't have it, and the calls just fail."""
+    drop_capability, dac_override, dac_read_search = 24, 1, 2
+    for capability in (dac_override, dac_read_search):
+        ctypes.CDLL(None).prctl(drop_capability, capability, 0, 0, 0)
+
+
 class Caller:
-    def __init__(self, race, **options):
+    def __init__(self, race, mode=0o600):
         self.report = race.folder / "report.csv"
         if not self.report.exists():
             self.report.write_text(PADDING)
+        self.reader = race.enter_context(open(self.report, newline="", encoding="utf-8"))
+        self.report.chmod(mode)
         with open(self.report, "a") as report:
             self.process = race.caller(
-                stdout=report, stderr=subprocess.PIPE, restore_signals=False, **options)
+                stdout=report, stderr=subprocess.PIPE, restore_signals=False,
+                preexec_fn=obey_file_modes)
         self.ask("where 1")
 
     def ask(self, command, room=None):
@@ -36,17 +47,16 @@ class Caller:
         raise AssertionError("the caller has ended")
 
     def rows(self):
-        with open(self.report, newline="", encoding="utf-8") as report:
-            report.seek(len(PADDING))
-            return list(csv.reader(report, strict=True))
+        self.reader.seek(len(PADDING))
+        return list(csv.reader(self.reader, strict=True))
 
 
-def cut_at_every_byte(race, is_restarted=False, **options):
+def cut_at_every_byte(race, is_restarted=False, mode=0o600):
     """A second write is cut too, so that whatever ends the first is itself cut at each byte."""
     race.write_list(['1,"Å, ""Ann"" \u0800\ud7a3𠮷",Blue,9:00', '2,"Lind, Bo",Red,9:00'])
     runners = {"1": ['Å, "Ann" \u0800\ud7a3𠮷', "BLUE"], "2": ["Lind, Bo", "RED"]}
     commands = {bib: itertools.cycle(["absent", "left"]) for bib in runners}
-    caller = Caller(race, **options)
+    caller = Caller(race, mode)
 
     def add_row(bib, room):
         command = next(commands[bib])
@@ -63,7 +73,7 @@ def cut_at_every_byte(race, is_restarted=False, **options):
         if is_restarted:
             caller.process.kill()
             caller.process.wait()
-            caller = Caller(race, **options)
+            caller = Caller(race, mode)
             assert caller.rows()[-1] == caller.rows()[0], caller.rows()[-2:]
         add_row("2", None)
     assert [] not in caller.rows()
@@ -85,3 +95,6 @@ with Race("every_cut", [], 600) as race:
 
 with Race("restarted", [], 600) as race:
     cut_at_every_byte(race, is_restarted=True)
+
+with Race("unreadable", [], 600) as race:
+    cut_at_every_byte(race, mode=0o200)
