@@ -525,6 +525,29 @@ test "an absent runner's new time that clashes is still flagged, if it was liste
   expect caller.describe_standing("a") == "bib a: unsure, 10:10"
 }
 
+test "a latecomer isn't given a minute that's days away" {
+  (now, time, reason) = each(
+    (590m, "34:05", "is 24 hours or more away"),
+    (590m, "99:00", "is 24 hours or more away"),
+    (590m, "33:50", "is 24 hours or more away"),
+    (0s, "24:00", "is 24 hours or more away"),
+    (-1ms, "48:00", "is 48:00 or later"),
+  )
+  var caller = Caller(usual_day(), usual_rules, list_of([runner("d", "BLUE")]), now)
+  before = caller.state()
+  _ = caller.take_news()
+  caller.fit_latecomer_at("d", time)
+  expect caller.take_news() == News { notices: ["bib d isn't fitted in: {time} {reason}"] }
+  expect caller.state() == before
+}
+
+test "a latecomer can have any minute short of that" {
+  (now, time) = each((590m, "33:49"), (590m + 1ms, "33:50"), (-1ms, "47:59"), (30h, "48:00"))
+  var caller = Caller(usual_day(), usual_rules, list_of([runner("d", "BLUE")]), now)
+  caller.fit_latecomer_at("d", time)
+  expect caller.plan.upcoming("d") == usual_day().read_minute(time)
+}
+
 type Who = a | b | c | d | e
 type Soon = Int where 598 <= it <= 615
 

@@ -854,3 +854,13 @@ test "the official's word stands when rows change to other past times" with scen
       == [`1,"Berg, Ann",BLUE,10:00,absent`, "2,Bo,RED,10:01,started", "3,Cy,RED,11:30,unsure"]
   })
 }
+
+test "before the race's date, a latecomer can have a minute up to 47:59" with scenarios {
+  with_list(() => {
+    write_file("list.csv", late_list)
+    typed = "late 4 99:00\nlate 4 24:05\nlate 5 47:59\nlate 7 48:00\nwhere 4"
+    expect rows_on("2099-06-01", typed, "bib 4: waiting, 00:05").is_empty()
+    expect saved_starts()
+      == ["1,Ann,BLUE,10:00,waiting", "4,Di,BLUE,00:05,waiting", "5,Ed,BLUE,23:59,waiting"]
+  })
+}
