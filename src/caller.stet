@@ -3,9 +3,9 @@ import ./countdown { Beep, Countdown, is_on_the_minute }
 import ./entries { Unbooked }
 import ./ledger { Ledger, Standing, StartId, id_of, is_counted, keeps_records }
 import ./promises {
-  adds_only_listed, books_the_list, first_minute, flags_none_early, flags_the_clashed,
-  flags_the_passed, is_kept, keeps_boxes, keeps_starts, may_have_left, may_swap, moves_only,
-  needs_no_flag, spaces_new_starts,
+  adds_none_a_day_ahead, adds_only_listed, books_the_list, first_minute, flags_none_early,
+  flags_the_clashed, flags_the_passed, is_kept, keeps_boxes, keeps_starts, may_have_left, may_swap,
+  moves_only, needs_no_flag, spaces_new_starts,
 }
 import ./protocol { Frame, Name }
 import ./race_day { RaceDay, minute_of, unknown_minute }
@@ -46,6 +46,12 @@ pub type Caller {
 
   // The interval holds for the courses in the list too, which the schedule's may differ from.
   claim every pub method { spaces_new_starts(old @plan, @plan, @list) }
+
+  // A reply has no date. So once the race day has begun, a start is a day or more away only if the
+  // list puts it there, or someone already had that minute.
+  claim every pub method {
+    if @last_tick >= 0s { adds_none_a_day_ahead(old @plan, @plan, @list, @last_tick) }
+  }
 
   // Nobody loses their start, unless their row changes or goes before they're called, or the
   // official strikes it out or swaps it.

@@ -148,6 +148,19 @@ pub spec fn is_clear_of_the_called(start: Start, plan: Schedule, list: StartList
   }
 }
 
+pub spec fn adds_none_a_day_ahead(
+  before: Schedule,
+  after: Schedule,
+  list: StartList,
+  now: Duration,
+) -> Bool {
+  every start in after.starts {
+    start.minute * 60_000_000 - now.micros() < 24 * 60 * 60_000_000
+      or is_on_its_row(start, after, list)
+      or any was in before.starts { start.minute == delayed(before, after, was.minute) }
+  }
+}
+
 spec fn is_on_its_row(start: Start, plan: Schedule, list: StartList) -> Bool {
   is_listed(start.runner, list)
     and start.runner.listed is some(listed)
