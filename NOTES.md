@@ -2,6 +2,7 @@
 
 ## Open questions
 - **Does `absent` before the start also outlast a row that changes to a past time?** Taken as no, since rule 12 speaks of a passed start. That runner is reported as missed and turns unsure, which errs toward a search.
+- **Does the limit of 24 hours cover `late` with no time too?** Taken as yes, since its reply would mislead in the same way. It matters only on a course with no vacant minute for that long.
 
 ## Rules that must always hold
 1. A missed beep is never played late.
@@ -37,6 +38,7 @@ The start list
 The official
 - `late` is refused while the runner still has a start to come, and the reply says where they should be. The caller can't know who really left, so it takes the official's word after that.
 - `late BIB HH:MM` gives exactly that minute, with no delay added, even in a box. It's written as in the list, so 24:05 is after midnight. It's refused during a hold, or if the minute isn't vacant or is less than 10 s away.
+- Once the race's date has begun, `late` refuses a minute that's 24 hours or more away. Before that date, it refuses 48:00 or later. The refusal says why, and changes nothing.
 - A runner whose beep was missed gets no new start unasked.
 - A hold delays everyone who is still to start by the same whole minutes, which are never made up. One that's typed during a stall begins at its end.
 - A hold costs no time while the boxes are empty and nobody is due to be called. After `resume`, the next start is at least 10 s away.

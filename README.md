@@ -27,7 +27,7 @@ Save the list at any time to change it. The official types these at the caller:
 | Command | What it does |
 |-|-|
 | `late 4` | Gives bib 4 the first vacant minute on their course that hasn't been called |
-| `late 4 10:06` | Gives them exactly that minute on the clock, if it's vacant and at least 10 s away. After midnight, write 24:06 |
+| `late 4 10:06` | Gives them exactly that minute on the clock, if it's vacant, and at least 10 s but under 24 hours away. Before the race's date, the limit is 47:59. After midnight, write 24:06 |
 | `swap 1 3` | Gives each of two waiting runners the other's minute, even in a box, with no change to the list. Both starts have to be at least 10 s away, and keep the interval on their courses. NOTES.md has the other refusals |
 | `absent 4` | Strikes out their latest start. If it's still to come, its minute becomes vacant |
 | `left 4` | Confirms that an unsure or absent runner set off at the time shown |
@@ -68,7 +68,8 @@ A restart and `starts` know only what was last saved, and saving is only tested.
 - Runners on the same course are scheduled at least the interval apart, and nobody waits for two starts. For a saved schedule, both rules are checked at run time, when it's read.
 - No new start, whether from a row, `late` or `swap`, is within the interval of a called runner whom the list then has on that course. Starts that are already booked stay. So correcting a called runner's course can leave them too close to one of those, and the official isn't warned.
 - Every row with a time has a start, unless that minute has passed or isn't vacant, the runner is in a box for another start, or `absent` has set the row aside. Apart from latecomers and swaps, a new start is at its listed time plus the delay, and is never for a row that's set aside.
-- A listed runner with no start to come is always fitted in by `late`, at the earliest vacant minute behind the boxes. With a time, they get exactly that minute, if it's vacant, still to come and at least 10 s away, and there's no hold. Neither moves anyone.
+- A listed runner with no start to come is always fitted in by `late`, at the earliest vacant minute behind the boxes, unless that's too far ahead. With a time, they get exactly that minute, if it's vacant, still to come, at least 10 s away and not too far ahead, and there's no hold. Neither moves anyone.
+- Once the race's date has begun, too far means 24 hours or more. That it means 48:00 or later before that date is only tested.
 - Two different waiting runners are swapped if, and only if, there's no hold, both starts are at least 10 s away, neither row has gone or changed its course or time, and the interval would be kept. Splitting the typed words into bibs is only tested.
 - A swap gives each the other's minute, with their own bib and course, and moves nobody else. That it adds no report row is only tested. A refused swap leaves the schedule, the standings and the report as they were.
 - The state that's made for a save has the whole schedule, and so both moves of a swap or neither.

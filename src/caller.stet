@@ -4,8 +4,8 @@ import ./entries { Unbooked }
 import ./ledger { Ledger, Standing, StartId, id_of, is_counted, keeps_records }
 import ./promises {
   adds_none_a_day_ahead, adds_only_listed, books_the_list, first_minute, flags_none_early,
-  flags_the_clashed, flags_the_passed, is_kept, keeps_boxes, keeps_starts, may_have_left, may_swap,
-  moves_only, needs_no_flag, spaces_new_starts,
+  flags_the_clashed, flags_the_passed, has_vacancy, is_kept, keeps_boxes, keeps_starts,
+  may_have_left, may_swap, moves_only, needs_no_flag, spaces_new_starts,
 }
 import ./protocol { Frame, Name }
 import ./race_day { RaceDay, minute_of, unknown_minute }
@@ -583,8 +583,11 @@ pub fn Caller.fit_latecomer(edit self, bib: Str) {
     and @plan.starts[..old @plan.starts.size] == old @plan.starts
   claim @plan.next == old @plan.next
 
-  // A listed runner who has no start to come is given the first vacant minute behind the boxes.
-  claim if @list.get(bib) is some(row) and (old @plan).upcoming(bib) is none {
+  // A listed runner who has no start to come is given the first vacant minute behind the boxes, if
+  // there's one before the horizon.
+  claim if @list.get(bib) is some(row)
+      and (old @plan).upcoming(bib) is none
+      and has_vacancy(old @plan, @list, row.course, @day.horizon(@last_tick)) {
     @plan.starts.size == old @plan.starts.size + 1
       and @plan.starts.last() is some(added)
       and added.runner == row
@@ -597,8 +600,11 @@ pub fn Caller.fit_latecomer(edit self, bib: Str) {
   }
 
   runner = @list.get(bib) else return @tell(describe_unlisted(bib))
-  minute = @plan.fit(runner, @list) catch schedule.NotLate(booked) {
-    return @tell_not_late(bib, booked.minute)
+  minute = @plan.fit(runner, @list, @day.horizon(@last_tick)) catch e {
+    return match e {
+      schedule.NotLate(booked) => @tell_not_late(bib, booked.minute)
+      schedule.NoVacancy(_) => @tell_too_far(bib, "the first vacant minute on {runner.course}")
+    }
   }
 
   @announce_fitted(bib, minute)
@@ -613,6 +619,7 @@ pub fn Caller.fit_latecomer_at(edit self, bib: Str, time: Str) {
       and (old @plan).upcoming(bib) is none
       and minute >= @plan.next
       and minute * 60_000_000 - @last_tick.micros() >= 10_000_000
+      and minute < @day.horizon(@last_tick)
       and schedule.has_room(old @plan, @list, row.course, minute) {
     @plan.starts == old @plan.starts + [Start { runner: row, minute }]
   } else {
@@ -627,6 +634,7 @@ pub fn Caller.fit_latecomer_at(edit self, bib: Str, time: Str) {
   if @is_held { return @tell("{refused}: the start is held") }
   too_soon = "{refused}: {time} on {@day.date} has passed, or is less than 10 s away"
   if minute * 1m < @last_tick + least_notice { return @tell(too_soon) }
+  if minute >= @day.horizon(@last_tick) { return @tell_too_far(bib, time) }
 
   match @plan.book(runner, minute, @list) {
     none => @announce_fitted(bib, minute)
@@ -638,6 +646,11 @@ pub fn Caller.fit_latecomer_at(edit self, bib: Str, time: Str) {
 
 fn Caller.announce_fitted(edit self, bib: Str, minute: Minute) {
   @announce("bib {bib} is fitted in: {@describe_place(minute)}")
+}
+
+fn Caller.tell_too_far(edit self, bib: Str, time: Str) {
+  reason = if @last_tick >= 0s { "is 24 hours or more away" } else { "is 48:00 or later" }
+  @tell("bib {bib} isn't fitted in: {time} {reason}")
 }
 
 fn Caller.tell_not_late(edit self, bib: Str, booked: Minute) {

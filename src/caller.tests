@@ -548,6 +548,18 @@ test "a latecomer can have any minute short of that" {
   expect caller.plan.upcoming("d") == usual_day().read_minute(time)
 }
 
+test "a course that's full for 24 hours takes no latecomer" {
+  (listed, reply) = each(
+    (1029, "bib d is fitted in: called at 09:46, to start at 09:49"),
+    (1030, "bib d isn't fitted in: the first vacant minute on BLUE is 24 hours or more away"),
+  )
+  rows = [runner("a", "BLUE", listed), runner("b", "RED", 99 * 60), runner("d", "BLUE")]
+  var caller = Caller(usual_day(), Rules { boxes: 3, interval: 1000 }, list_of(rows), 590m)
+  caller.fit_latecomer("d")
+  expect caller.take_news().notices == [reply]
+  expect caller.plan.upcoming("b") == 99 * 60
+}
+
 type Who = a | b | c | d | e
 type Soon = Int where 598 <= it <= 615
 

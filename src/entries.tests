@@ -70,7 +70,7 @@ test "two runners can swap their times" {
 test "a latecomer keeps their new minute when the list is read again" {
   var plan = usual_plan()
   _ = plan.advance_to(13)
-  expect plan.fit(usual_rows()[0], list_of(usual_rows())) == 16
+  expect plan.fit(usual_rows()[0], list_of(usual_rows()), 99) == 16
   expect refusals(edit plan, usual_rows()).is_empty()
   expect times(plan) == "a@12 b@13 c@20 a@16"
 }

@@ -156,12 +156,17 @@ pub fn Model.fit_latecomer(edit self, bib: Str) {
   if @is_waiting(bib) { return }
   var minute = @next + @rules.boxes
   while not @is_vacant(row.course, minute) { minute += 1 }
-  @starts.push(Start { runner: row, minute })
+  if not @is_days_away(minute) { @starts.push(Start { runner: row, minute }) }
+}
+
+fn Model.is_days_away(self, minute: Int) -> Bool {
+  if @now < 0s { minute * 1m >= 48h } else { minute * 1m - @now >= 24h }
 }
 
 pub fn Model.fit_latecomer_at(edit self, bib: Str, minute: Minute) {
   row = @rows.first_where(row => row.bib == bib) else return
   if @is_held or @is_waiting(bib) or minute < @next or minute * 1m - @now < 10s { return }
+  if @is_days_away(minute) { return }
   if @is_vacant(row.course, minute) { @starts.push(Start { runner: row, minute }) }
 }
 

@@ -169,6 +169,10 @@ spec fn is_on_its_row(start: Start, plan: Schedule, list: StartList) -> Bool {
     and not is_set_aside(plan, start.runner)
 }
 
+pub spec fn has_vacancy(plan: Schedule, list: StartList, course: Str, limit: Int) -> Bool {
+  any minute in plan.next + plan.rules.boxes..limit { has_room(plan, list, course, minute) }
+}
+
 // Both starts are at least 10 s away and for rows as they now read, and the interval would be kept.
 pub spec fn may_swap(
   one: Start,

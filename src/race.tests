@@ -49,6 +49,7 @@ type Step =
   | resume
   | late(Who)
   | late_at(Who, ahead: Few)
+  | late_tomorrow(Who, ahead: Few)
   | swap(first: Who, second: Who)
   | absent(Who)
   | left(Who)
@@ -184,6 +185,11 @@ fn Race.swap(edit self, first: Str, second: Str) {
   expect @model.signals.is_empty()
 }
 
+fn Race.fit_at(edit self, who: Who, minute: Int) {
+  @caller.fit_latecomer_at(who.name, "{minute / 60}:{(minute % 60).zero_pad(2)}")
+  @model.fit_latecomer_at(who.name, minute)
+}
+
 fn Race.take_step(edit self, step: Step) {
   now = @model.now
   match step {
@@ -204,11 +210,8 @@ fn Race.take_step(edit self, step: Step) {
       @caller.fit_latecomer(who.name)
       @model.fit_latecomer(who.name)
     }
-    :late_at(who, ahead) => {
-      minute = now / 1m + ahead
-      @caller.fit_latecomer_at(who.name, "{minute / 60}:{(minute % 60).zero_pad(2)}")
-      @model.fit_latecomer_at(who.name, minute)
-    }
+    :late_at(who, ahead) => @fit_at(who, now / 1m + ahead)
+    :late_tomorrow(who, ahead) => @fit_at(who, (now + 23h + 58m) / 1m + ahead)
     :swap(first, second) => @swap(first.name, second.name)
     :absent(who) => {
       @caller.mark_absent(who.name)

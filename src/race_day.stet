@@ -32,6 +32,17 @@ pub fn RaceDay.show_minute(self, minute: Int) -> Text {
   @local.format("%H:%M", @began + minute * 1m)
 }
 
+// Returns the first minute that's too far ahead to tell a runner without its date.
+pub fn RaceDay.horizon(self, now: Duration) -> Int {
+  claim if now >= 0s {
+    (result - 1) * 60_000_000 < now.micros() + 24 * 60 * 60_000_000 <= result * 60_000_000
+  }
+
+  if now >= 0s { return now.micros().ceil_div(60_000_000) + 24 * 60 }
+  third_day = @date.plus_days(2) else return 48 * 60  // The calendar ends before then.
+  minute_of(@time_at(@local.start_of_day(third_day)))
+}
+
 // Reads a start time such as 9:05 or 09:05:00, or 24:05 for five past midnight on the next day.
 // A time that the clocks show twice means the first, and one that they skip is none.
 pub fn RaceDay.read_minute(self, text: Str) -> Minute? {

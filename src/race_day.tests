@@ -24,3 +24,9 @@ test "minutes are counted as they pass when the clocks change" {
   autumn = in_sweden("2027-10-31")
   expect autumn.read_minute("02:30") == 150 and autumn.read_minute("03:00") == 240
 }
+
+test "before the race day the horizon is 48:00 on the clocks, and then it's 24 real hours away" {
+  day = in_sweden(each("2027-03-27", "2027-03-28", "2027-06-01", "2027-10-31"))
+  expect day.horizon(-1s) == day.read_minute("48:00")
+  expect day.horizon(1h) == 25 * 60
+}

@@ -203,12 +203,19 @@ pub fn Schedule.book(
 
 pub data NotLate { minute: Minute }
 
-// Gives a latecomer the first vacant minute that lets them pass through every box.
-pub fn Schedule.fit(edit self, runner: Runner, rows: Map<Text, Runner>) -> Minute {
+pub data NoVacancy {}
+
+// Gives a latecomer the first vacant minute that lets them pass through every box, if there's one
+// before `limit`.
+pub fn Schedule.fit(edit self, runner: Runner, rows: Map<Text, Runner>, limit: Int) -> Minute {
   claim fails
-    == any start in old @starts { start.minute >= @next and start.runner.bib == runner.bib }
+    == ((any start in old @starts { start.minute >= @next and start.runner.bib == runner.bib })
+      or every minute in @next + @rules.boxes..limit {
+        not has_room(old self, rows, runner.course, minute)
+      })
+
   claim if succeeds {
-    result >= @next + @rules.boxes and every minute in @next + @rules.boxes..result {
+    @next + @rules.boxes <= result < limit and every minute in @next + @rules.boxes..result {
       not has_room(old self, rows, runner.course, minute)
     }
   }
@@ -222,6 +229,7 @@ pub fn Schedule.fit(edit self, runner: Runner, rows: Map<Text, Runner>) -> Minut
 
   var minute: Minute = @first_uncalled()
   while not @is_vacant(runner.course, minute, rows) { minute += 1 }
+  if minute >= limit { fail NoVacancy {} }
   @starts.push(Start { runner, minute })
   minute
 }

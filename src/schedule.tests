@@ -23,23 +23,23 @@ test "a minute is booked only if it's to come, and vacant on the course" {
 
 test "latecomers fill the gaps behind the boxes, and then go last" {
   var plan = blue_at([21, 14, 18])
-  expect plan.fit(runner("x", "blue"), Map()) == 16
-  expect plan.fit(runner("y", "blue"), Map()) == 23
-  expect plan.fit(runner("z", "red"), Map()) == 13
+  expect plan.fit(runner("x", "blue"), Map(), 99) == 16
+  expect plan.fit(runner("y", "blue"), Map(), 99) == 23
+  expect plan.fit(runner("z", "red"), Map(), 99) == 13
 }
 
 test "a runner isn't late until their start has passed" {
   var plan = blue_at([10])
-  expect plan.fit(runner("a", "blue"), Map()) fails NotLate { minute: 10 }
+  expect plan.fit(runner("a", "blue"), Map(), 99) fails NotLate { minute: 10 }
   _ = plan.advance_to(11)
-  expect plan.fit(runner("a", "blue"), Map()) == 14
+  expect plan.fit(runner("a", "blue"), Map(), 99) == 14
 }
 
 test "a latecomer keeps the interval from a runner who has already left" {
   var plan = Schedule(Rules { boxes: 1, interval: 5 }, 10)
   expect plan.book(runner("a", "blue"), 10, Map()) is none
   _ = plan.advance_to(11)
-  expect plan.fit(runner("x", "blue"), Map()) == 15
+  expect plan.fit(runner("x", "blue"), Map(), 99) == 15
 }
 
 test "each start falls due once, in order, even if time goes back" {
@@ -92,7 +92,7 @@ test "a swap across courses needs room on both, but not from the minutes that it
 test "a swap keeps the interval from a start that has passed, even the runner's own" {
   var plan = blue_at([10])
   _ = plan.advance_to(11)
-  expect plan.fit(runner("a", "blue"), Map()) == 14
+  expect plan.fit(runner("a", "blue"), Map(), 99) == 14
     and plan.book(runner("x", "red"), 11, Map()) is none
   expect plan.swap_bibs("a", "x") fails TooClose { .. }
 }
