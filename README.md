@@ -89,7 +89,7 @@ Nothing can cover a delay after that last reading, such as a freeze in that very
 **The report.** The text of its rows, the choice between `MISSED` and `UNCONFIRMED`, and that no start is reported twice without a crash, are only tested.
 
 - Every start that falls due is passed on for the report, at the latest when the caller sees that 3 s have passed. So is each one that a saved state left unanswered, or that fell due while the caller wasn't running.
-- A runner whose listed time passes, and who has no start at all, is flagged as missed, even if they were flagged for an earlier time. For a runner whose passed start was struck out, that's proved only of a time that clashed while it was still to come.
+- A runner whose listed time passes, and who has no start at all, is flagged as missed, even if they were flagged for an earlier time. For a runner whose passed start was struck out, that goes only for a time that clashed while it was still to come.
 - A start counts as given only if a beeper that was connected at the time says that it played that minute's long beep, and one such answer in time is enough. The beeper says so only after it has written the bell to its terminal.
 - Rows that pile up behind a slow output are all kept, and a state is saved only after the attempt to write the rows that came with it. The thread that writes them never waits for a save or for the official's terminal. Writing and syncing them is only tested, and so is that each is whole or shown to the official.
 

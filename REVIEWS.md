@@ -1,5 +1,7 @@
 # Reviews
 
+Bugs 1 to 6 below have since been mended, and so has the interval that a corrected course broke. The owner has left the other cases as they are.
+
 ## 2027-01-08, at 3979235
 
 Tried on the built program: swaps at the 10 s edge, in a box, around a hold and with odd bibs; 150 kills during swaps; list changes after `swap`, `absent`, `left` and `late`; 27 odd lists, and a linked one; a state that's cut short, moved or in use; paused terminals, slow files and a frozen board; nonsense from devices, and 600 of them. No beep was late, no interval was broken in the schedule, and no swap was half saved. With 10,000 runners, half of them unscheduled, the long beep came within 80 ms. With 40,000, starting up and `starts` took about 30 s together.
