@@ -1,9 +1,5 @@
 # Notes
 
-## Open questions
-- **Does `absent` before the start also outlast a row that changes to a past time?** Taken as no, since rule 12 speaks of a passed start. That runner is reported as missed and turns unsure, which errs toward a search.
-- **Does the limit of 24 hours cover `late` with no time too?** Taken as yes, since its reply would mislead in the same way. It matters only on a course with no vacant minute for that long.
-
 ## Rules that must always hold
 1. A missed beep is never played late.
 2. Runners on the same course are always scheduled at least the required interval apart.
@@ -38,7 +34,7 @@ The start list
 The official
 - `late` is refused while the runner still has a start to come, and the reply says where they should be. The caller can't know who really left, so it takes the official's word after that.
 - `late BIB HH:MM` gives exactly that minute, with no delay added, even in a box. It's written as in the list, so 24:05 is after midnight. It's refused during a hold, or if the minute isn't vacant or is less than 10 s away.
-- Once the race's date has begun, `late` refuses a minute that's 24 hours or more away. Before that date, it refuses 48:00 or later. The refusal says why, and changes nothing.
+- Once the race's date has begun, `late` refuses a minute that's 24 hours or more away. Before that date, it refuses 48:00 or later. Both limits apply when no time is given too. The refusal says why, and changes nothing.
 - A runner whose beep was missed gets no new start unasked.
 - A hold delays everyone who is still to start by the same whole minutes, which are never made up. One that's typed during a stall begins at its end.
 - A hold costs no time while the boxes are empty and nobody is due to be called. After `resume`, the next start is at least 10 s away.
@@ -61,7 +57,7 @@ Standings
 - `absent` strikes out the start that's shown. If it's to come, the runner leaves the boards and gets no beep, the minute is vacant, and a row that clashed with it is booked. A passed start still keeps others at their distance.
 - A start that's struck out keeps its time through a hold, and a beeper's answer doesn't bring it back.
 - `absent` sets aside the runner's row as it then reads, even if it had already changed. It isn't booked or flagged until its course or time changes, even if it goes and comes back. `late` still takes them.
-- A runner whose passed start was struck out stays absent if their row changes to a past time, whatever it read in between. A time that's listed while it's to come, and then passes unscheduled, does make them unsure.
+- A runner whose passed start was struck out stays absent if their row changes to a past time, whatever it read in between. A time that's listed while it's to come, and then passes unscheduled, does make them unsure. So does a past time, if `absent` was typed before the start.
 - A row that's changed back to how it read for a start that has passed isn't booked again, even if that start was then struck out.
 - `left` confirms that an unsure or absent runner set off at the time shown, which must have passed. It books nothing, so it keeps nobody at a distance.
 - `absent` and `left` reply as `where` then would, and add an `ABSENT` or `LEFT` row to the report. All three work during a hold, and after the row has gone. A command that can't apply says why, and changes nothing.
