@@ -864,3 +864,56 @@ test "before the race's date, a latecomer can have a minute up to 47:59" with sc
       == ["1,Ann,BLUE,10:00,waiting", "4,Di,BLUE,00:05,waiting", "5,Ed,BLUE,23:59,waiting"]
   })
 }
+
+const spreadsheet_list = "\u{feff}Start;Club;Name;Bib;Course\r\n"
+  + "10:00;OK;Åsa Öberg;7;blå  2\r\n"
+  + "10:01;OK;Bo;8;BLÅ 2\r\n"
+  + "10:02;;Vacant;9;Blå 2\r\n"
+  + "10:04;;;;Blå 2\r\n"
+  + "10:02:00;SK;Li, Wei;10;Blå 2\r\n"
+
+test "a spreadsheet's list is called, and its clashing row is booked once there's room"
+    with scenarios {
+  with_list(() => {
+    write_file("list.csv", spreadsheet_list)
+    expect rows_on("2099-06-01", "late 9 10:30", "bib 8 isn't scheduled: too close").is_empty()
+    expect saved_starts() == ["7,Åsa Öberg,BLÅ 2,10:00,waiting", `10,"Li, Wei",BLÅ 2,10:02,waiting`]
+
+    closer = start_caller("--date 2099-06-01 --interval 1")
+    expect closer.wait_for_exit(1s) == 2
+    expect closer.stdout() == "" and closer.stderr().contains("--interval")
+
+    typed = "absent 7\nabsent 10\nlate 7 10:02\nlate 7 10:03"
+    expect rows_on("2099-06-01", typed, "10:02 is too close")
+      == ["10:00,ABSENT,7,Åsa Öberg,BLÅ 2,", `10:02,ABSENT,10,"Li, Wei",BLÅ 2,`]
+    expect saved_starts() == [
+      "8,Bo,BLÅ 2,10:01,waiting",
+      `10,"Li, Wei",BLÅ 2,10:02,absent`,
+      "7,Åsa Öberg,BLÅ 2,10:03,waiting",
+    ]
+  })
+}
+
+test "a swap that makes room for a clashing row can't be swapped back" with scenarios {
+  with_list(() => {
+    write_file(
+      "list.csv",
+      "bib\tname\tcourse\tstart\n1\tAnn\tBlue\t23:58\n2\tBo\tBlue\t24:00\n3\tCy\tRed\t24:10\n",
+    )
+    caller = start_caller("--date 2099-06-01 --boxes 1 --interval 3")
+    expect ask(caller, "swap 1 3\nswap 1 3\nquit")
+      .ends_with("not swapped: bib 1 at 23:58 would be too close to another start on BLUE")
+    expect caller.exit_code() == 0 and caller.stdout() == "start,status,bib,name,course,reason\n"
+    expect saved_starts()
+      == ["3,Cy,RED,23:58,waiting", "2,Bo,BLUE,00:00,waiting", "1,Ann,BLUE,00:10,waiting"]
+  })
+}
+
+test "a bib that's listed twice is refused before anything is reported" with scenarios {
+  with_list(() => {
+    write_file("list.csv", "bib,name,course,start\n1,Ann,Blue,10:00\n1,Bo,Red,10:04\n")
+    caller = start_caller("--date 2099-06-01")
+    expect caller.wait_for_exit(1s) == 2
+    expect caller.stdout() == "" and caller.stderr().contains("bib 1 is listed twice")
+  })
+}
