@@ -8,9 +8,9 @@ import ./promises {
   may_have_left, may_swap, moves_only, needs_no_flag, spaces_new_starts,
 }
 import ./protocol { Frame, Name }
-import ./race_day { RaceDay, minute_of, unknown_minute }
+import ./race_day { Minute, RaceDay, minute_of, unknown_minute }
 import ./saved
-import ./schedule { Minute, Rules, Schedule, Start, has_start, is_set_aside }
+import ./schedule { Rules, Schedule, Start, has_start, is_set_aside }
 import ./signals { Answer, Awaited, BeeperId, Outcome, Signal }
 import ./start_list { StartList }
 

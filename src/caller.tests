@@ -1,5 +1,5 @@
 import ./helpers { list_of, runner, usual_day, usual_rules }
-import ./schedule { Runner }
+import ./start_list { Runner }
 
 // Minute 600 is 10:00.
 fn usual_rows() -> List<Runner> {

@@ -1,6 +1,5 @@
 // When the beeps fall: five short ones a second apart, and then a long one on the minute.
-import ./race_day { minute_of }
-import ./schedule { Minute }
+import ./race_day { Minute, minute_of }
 
 // A beep that can't begin within this much of its time is missed.
 pub const tolerance = 250ms

@@ -1,9 +1,8 @@
 // Brings the schedule into line with the start list, as far as the rules allow.
 import ./promises { is_clear_of_the_called }
-import ./schedule {
-  Minute, Refusal, Runner, Schedule, has_start, is_refusal_true, is_same_entry, is_set_aside,
-}
-import ./start_list { StartList }
+import ./race_day { Minute }
+import ./schedule { Refusal, Schedule, has_start, is_refusal_true, is_set_aside }
+import ./start_list { Runner, StartList, is_same_entry }
 
 // A row that the schedule doesn't follow. `minute` is the one that it asks for, after any holds.
 pub data Unbooked { runner: Runner, minute: Minute, refusal: Refusal }

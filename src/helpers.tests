@@ -1,8 +1,8 @@
 import time
 import zone
-import ./race_day { RaceDay }
-import ./schedule { Minute, Rules, Runner, Schedule }
-import ./start_list { StartList }
+import ./race_day { Minute, RaceDay }
+import ./schedule { Rules, Schedule }
+import ./start_list { Runner, StartList }
 
 pub const usual_rules = Rules { boxes: 3, interval: 2 }
 

@@ -1,6 +1,7 @@
 // Who really started: what's known about each start, beyond its place in the schedule.
 import json { Json }
-import ./schedule { Minute, Start }
+import ./race_day { Minute }
+import ./schedule { Start }
 import ./start_list { StartList }
 
 pub type Status = waiting | started | unsure | absent

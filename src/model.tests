@@ -2,8 +2,10 @@
 // with the caller.
 import ./countdown { Beep }
 import ./ledger { Standing }
-import ./schedule { Minute, Rules, Runner, Start }
+import ./race_day { Minute }
+import ./schedule { Rules, Start }
 import ./signals { Answer, Outcome, Signal }
+import ./start_list { Runner }
 
 // `latest` is the latest time that the clock has shown. `beeped` has the starts whose beep the
 // `asked` beepers haven't answered, and `signals` are those not yet compared. `passed` has each

@@ -1,11 +1,9 @@
 // The terms in which the caller's claims state the rules of the start. None of this runs.
 import ./entries { is_booked, is_listed }
 import ./ledger { Ledger, StartId, is_counted }
-import ./schedule {
-  Minute, Runner, Schedule, Start, has_room, has_room_to_swap, has_start, is_same_entry,
-  is_set_aside,
-}
-import ./start_list { StartList }
+import ./race_day { Minute }
+import ./schedule { Schedule, Start, has_room, has_room_to_swap, has_start, is_set_aside }
+import ./start_list { Runner, StartList, is_same_entry }
 
 // Every row with a time has been given a start, unless something stands in its way.
 pub spec fn books_the_list(plan: Schedule, list: StartList) -> Bool {

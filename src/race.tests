@@ -6,8 +6,9 @@ import ./ledger { id_of }
 import ./model { Model }
 import ./results
 import ./saved
-import ./schedule { Rules, Runner }
+import ./schedule { Rules }
 import ./signals { Answer, Signal }
+import ./start_list { Runner }
 
 type Few = Int where 1 <= it <= 4
 type Who = a | b | c | d | e

@@ -2,7 +2,9 @@
 // Race time runs on evenly through midnight and through a change to summer time.
 import time
 import zone
-import ./schedule { Minute }
+
+// Minutes since the race day began. The range covers every time that a clock can show.
+pub type Minute = Int where -(1 << 40) <= it <= 1 << 40
 
 // Stands for a past time that an older state folder didn't keep. It's shown as a blank.
 pub const unknown_minute: Minute = -(1 << 40)

@@ -1,8 +1,9 @@
 import csv
 import ./helpers { usual_day }
 import ./race_day { unknown_minute }
-import ./schedule { Runner, Start }
+import ./schedule { Start }
 import ./signals { Signal }
+import ./start_list { Runner }
 
 test "wherever the report is cut, what's added next is read as its own row" (
   bib: Text,

@@ -4,9 +4,9 @@ import io
 import json { Json }
 import time
 import ./ledger { Ledger }
-import ./race_day { unknown_minute }
-import ./schedule { Minute, Rules, Runner, Schedule, Start }
-import ./start_list { StartList }
+import ./race_day { Minute, unknown_minute }
+import ./schedule { Rules, Schedule, Start }
+import ./start_list { Runner, StartList }
 
 // `unanswered` has the starts whose beep had been sent, and not yet confirmed.
 pub data State {

@@ -1,9 +1,8 @@
 // Who starts in which minute, and so who stands in which box. Every change to a start time goes
 // through this module.
 import json { Json }
-
-// Minutes since the race day began. The range covers every time that a clock can show.
-pub type Minute = Int where -(1 << 40) <= it <= 1 << 40
+import ./race_day { Minute }
+import ./start_list { Runner, StartList, is_same_entry }
 
 // A length of time in minutes, up to a day.
 pub type Minutes = Int where 1 <= it <= 24 * 60
@@ -11,15 +10,12 @@ pub type Minutes = Int where 1 <= it <= 24 * 60
 // A runner spends one minute in each of the `boxes`. `interval` is the least gap on one course.
 pub data Rules { boxes: Minutes, interval: Minutes }
 
-// `listed` is the time in the start list, which takes no account of holds.
-pub data Runner { bib: Text, name: Text, course: Text, listed: Minute? }
-
 pub data Start { runner: Runner, minute: Minute }
 
-// Takes the runner's name from `runners`, if nothing else in their row has changed. Otherwise the
+// Takes the runner's name from the list, if nothing else in their row has changed. Otherwise the
 // bib may have gone to someone else.
-pub fn Start.correct_name(edit self, runners: Map<Text, Runner>) {
-  row = runners.get(@runner.bib) else return
+pub fn Start.correct_name(edit self, list: StartList) {
+  row = list.get(@runner.bib) else return
   if row == Runner { ..@runner, name: row.name } { @runner.name = row.name }
 }
 
@@ -71,11 +67,6 @@ pub spec fn keeps_called(before: Schedule, after: Schedule) -> Bool {
   }
 }
 
-// Whether these are the same runner, with the same course and listed time. A name may be corrected.
-pub spec fn is_same_entry(a: Runner, b: Runner) -> Bool {
-  a.bib == b.bib and a.course == b.course and a.listed == b.listed
-}
-
 pub spec fn has_start(starts: [Start], runner: Runner, minute: Int) -> Bool {
   any start in starts {
     start.minute == minute and is_same_entry(start.runner, runner)
@@ -121,45 +112,39 @@ pub fn Schedule.waiting_start(self, bib: Str) -> Start? {
   @starts.first_where(start => start.minute >= @next and start.runner.bib == bib)
 }
 
-pub spec fn has_room(plan: Schedule, rows: Map<Text, Runner>, course: Str, minute: Int) -> Bool {
-  every start in plan.starts { leaves_room(start, plan, rows, course, minute) }
+pub spec fn has_room(plan: Schedule, list: StartList, course: Str, minute: Int) -> Bool {
+  every start in plan.starts { leaves_room(start, plan, list, course, minute) }
 }
 
 spec fn leaves_room(
   start: Start,
   plan: Schedule,
-  rows: Map<Text, Runner>,
+  list: StartList,
   course: Str,
   minute: Int,
 ) -> Bool {
   is_called = start.minute < plan.next + plan.rules.boxes
   if start.runner.course == course
-      or (is_called and rows.get(start.runner.bib) is some(row) and row.course == course) {
+      or (is_called and list.get(start.runner.bib) is some(row) and row.course == course) {
     minute <= start.minute - plan.rules.interval or minute >= start.minute + plan.rules.interval
   }
 }
 
-fn Schedule.is_vacant(self, course: Str, minute: Minute, rows: Map<Text, Runner>) -> Bool {
-  claim result == has_room(self, rows, course, minute)
+fn Schedule.is_vacant(self, course: Str, minute: Minute, list: StartList) -> Bool {
+  claim result == has_room(self, list, course, minute)
 
-  not @starts.any(start => @is_too_close(start, course, minute, rows))
+  not @starts.any(start => @is_too_close(start, course, minute, list))
 }
 
-fn Schedule.is_too_close(
-  self,
-  start: Start,
-  course: Str,
-  minute: Minute,
-  rows: Map<Text, Runner>,
-) -> Bool {
-  (start.minute - minute).abs() < @rules.interval and @is_on_course(start, course, rows)
+fn Schedule.is_too_close(self, start: Start, course: Str, minute: Minute, list: StartList) -> Bool {
+  (start.minute - minute).abs() < @rules.interval and @is_on_course(start, course, list)
 }
 
 // A called runner keeps their course when their row changes, so they may be running either.
-fn Schedule.is_on_course(self, start: Start, course: Str, rows: Map<Text, Runner>) -> Bool {
+fn Schedule.is_on_course(self, start: Start, course: Str, list: StartList) -> Bool {
   if start.runner.course == course { return true }
   start.minute < @first_uncalled()
-    and rows.get(start.runner.bib) is some(row)
+    and list.get(start.runner.bib) is some(row)
     and row.course == course
 }
 
@@ -168,7 +153,7 @@ pub type Refusal = already_waiting(Minute) | passed | too_close
 // Whether this is a true reason not to give the runner that minute.
 pub spec fn is_refusal_true(
   plan: Schedule,
-  rows: Map<Text, Runner>,
+  list: StartList,
   runner: Runner,
   minute: Int,
   refusal: Refusal,
@@ -177,18 +162,13 @@ pub spec fn is_refusal_true(
     :already_waiting(booked) => booked >= plan.next
       and any start in plan.starts { start.minute == booked and start.runner.bib == runner.bib }
     :passed => minute < plan.next
-    :too_close => minute >= plan.next and not has_room(plan, rows, runner.course, minute)
+    :too_close => minute >= plan.next and not has_room(plan, list, runner.course, minute)
   }
 }
 
 // Gives the runner exactly this minute, or returns why not.
-pub fn Schedule.book(
-  edit self,
-  runner: Runner,
-  minute: Minute,
-  rows: Map<Text, Runner>,
-) -> Refusal? {
-  claim if result is some(refusal) { is_refusal_true(self, rows, runner, minute, refusal) }
+pub fn Schedule.book(edit self, runner: Runner, minute: Minute, list: StartList) -> Refusal? {
+  claim if result is some(refusal) { is_refusal_true(self, list, runner, minute, refusal) }
   claim if result is none { minute >= @next }
   claim @starts
     == if result is none { old @starts + [Start { runner, minute }] } else { old @starts }
@@ -196,7 +176,7 @@ pub fn Schedule.book(
 
   if @upcoming(runner.bib) is some(booked) { return :already_waiting(booked) }
   if minute < @next { return :passed }
-  if not @is_vacant(runner.course, minute, rows) { return :too_close }
+  if not @is_vacant(runner.course, minute, list) { return :too_close }
   @starts.push(Start { runner, minute })
   none
 }
@@ -207,16 +187,16 @@ pub data NoVacancy {}
 
 // Gives a latecomer the first vacant minute that lets them pass through every box, if there's one
 // before `limit`.
-pub fn Schedule.fit(edit self, runner: Runner, rows: Map<Text, Runner>, limit: Int) -> Minute {
+pub fn Schedule.fit(edit self, runner: Runner, list: StartList, limit: Int) -> Minute {
   claim fails
     == ((any start in old @starts { start.minute >= @next and start.runner.bib == runner.bib })
       or every minute in @next + @rules.boxes..limit {
-        not has_room(old self, rows, runner.course, minute)
+        not has_room(old self, list, runner.course, minute)
       })
 
   claim if succeeds {
     @next + @rules.boxes <= result < limit and every minute in @next + @rules.boxes..result {
-      not has_room(old self, rows, runner.course, minute)
+      not has_room(old self, list, runner.course, minute)
     }
   }
 
@@ -228,7 +208,7 @@ pub fn Schedule.fit(edit self, runner: Runner, rows: Map<Text, Runner>, limit: I
   if @upcoming(runner.bib) is some(booked) { fail NotLate { minute: booked } }
 
   var minute: Minute = @first_uncalled()
-  while not @is_vacant(runner.course, minute, rows) { minute += 1 }
+  while not @is_vacant(runner.course, minute, list) { minute += 1 }
   if minute >= limit { fail NoVacancy {} }
   @starts.push(Start { runner, minute })
   minute
@@ -236,16 +216,11 @@ pub fn Schedule.fit(edit self, runner: Runner, rows: Map<Text, Runner>, limit: I
 
 // Each would be at least the interval from every start on their course, apart from these two. If
 // they share a minute, neither start is new.
-pub spec fn has_room_to_swap(
-  plan: Schedule,
-  rows: Map<Text, Runner>,
-  one: Start,
-  other: Start,
-) -> Bool {
+pub spec fn has_room_to_swap(plan: Schedule, list: StartList, one: Start, other: Start) -> Bool {
   one.minute == other.minute or every start in plan.starts {
     if start != one and start != other {
-      leaves_room(start, plan, rows, one.runner.course, other.minute)
-        and leaves_room(start, plan, rows, other.runner.course, one.minute)
+      leaves_room(start, plan, list, one.runner.course, other.minute)
+        and leaves_room(start, plan, list, other.runner.course, one.minute)
     }
   }
 }
@@ -253,10 +228,10 @@ pub spec fn has_room_to_swap(
 pub data TooClose { wanted: Start }
 
 // Gives each of two waiting runners the other's minute.
-pub fn Schedule.swap(edit self, one: Start, other: Start, rows: Map<Text, Runner>) {
+pub fn Schedule.swap(edit self, one: Start, other: Start, list: StartList) {
   proved require @starts.has(one) and one.minute >= @next
   proved require @starts.has(other) and other.minute >= @next
-  claim succeeds == has_room_to_swap(old self, rows, one, other)
+  claim succeeds == has_room_to_swap(old self, list, one, other)
   claim identical(self, Schedule { ..old self, starts: @starts })
 
   // Both move or neither does, and nobody else.
@@ -272,7 +247,7 @@ pub fn Schedule.swap(edit self, one: Start, other: Start, rows: Map<Text, Runner
   if one.minute == other.minute { return }
   for wanted in [Start { ..one, minute: other.minute }, Start { ..other, minute: one.minute }] {
     if @starts.any(start => {
-      @is_too_close(start, wanted.runner.course, wanted.minute, rows)
+      @is_too_close(start, wanted.runner.course, wanted.minute, list)
         and start != one
         and start != other
     }) {
@@ -325,23 +300,23 @@ pub fn Schedule.strike_out(edit self, row: Runner) {
 }
 
 // A row that has gone stays set aside, since it may come back as it was.
-pub fn Schedule.reinstate_changed(edit self, rows: Map<Text, Runner>) {
+pub fn Schedule.reinstate_changed(edit self, list: StartList) {
   @set_aside.retain((bib, was) => {
-    if rows.get(bib) is some(row) { row == Runner { ..was, name: row.name } } else { true }
+    if list.get(bib) is some(row) { row == Runner { ..was, name: row.name } } else { true }
   })
 }
 
-pub fn Schedule.correct_names(edit self, runners: Map<Text, Runner>) {
+pub fn Schedule.correct_names(edit self, list: StartList) {
   claim @next == old @next and @starts.size == old @starts.size
   claim every i, was in old @starts {
     @starts[i].minute == was.minute and is_same_entry(@starts[i].runner, was.runner)
   }
 
   claim every i, was in old @starts {
-    @starts[i] == was or runners.get(was.runner.bib) == @starts[i].runner
+    @starts[i] == was or list.get(was.runner.bib) == @starts[i].runner
   }
 
-  for edit start in @starts { start.correct_name(runners) }
+  for edit start in @starts { start.correct_name(list) }
 }
 
 // Starts nobody before `minute`, and calls nobody forward. While the boxes would be empty anyway,

@@ -1,8 +1,9 @@
 // What became of each runner's start signal, and the report that says so.
 import csv
 import printf
-import ./race_day { RaceDay }
-import ./schedule { Minute, Runner, Start }
+import ./race_day { Minute, RaceDay }
+import ./schedule { Start }
+import ./start_list { Runner }
 
 // How long after the minute a beeper may still confirm that it played.
 pub const answer_time = 3s

@@ -1,11 +1,18 @@
-// Reads a start list: a CSV file with the columns bib, name, course and start.
+// The start list, which is read from a CSV file with the columns bib, name, course and start.
 import csv
 import unicode
-import ./race_day { RaceDay }
-import ./schedule { Runner }
+import ./race_day { Minute, RaceDay }
+
+// `listed` is the time in the start list, which takes no account of holds.
+pub data Runner { bib: Text, name: Text, course: Text, listed: Minute? }
 
 // The runners by bib, in the file's order.
 pub type StartList = Map<Text, Runner> where every bib, runner in it { runner.bib == bib }
+
+// Whether these are the same runner, with the same course and listed time. A name may be corrected.
+pub spec fn is_same_entry(a: Runner, b: Runner) -> Bool {
+  a.bib == b.bib and a.course == b.course and a.listed == b.listed
+}
 
 pub data BadList { message: Text }
 
@@ -25,15 +32,15 @@ fn read_rows(text: Str, day: RaceDay) -> StartList {
     if not rows.names.has(column) { fail BadList { message: "there's no {column} column" } }
   }
 
-  var runners = Map<Text, Runner>()
+  var list = Map<Text, Runner>()
   while rows.next() {
     if is_vacancy(rows) { continue }
     runner = read_runner(rows, day)
-    if runners.has(runner.bib) { fail bad_row(rows, "bib {runner.bib} is listed twice") }
-    runners[runner.bib] = runner
+    if list.has(runner.bib) { fail bad_row(rows, "bib {runner.bib} is listed twice") }
+    list[runner.bib] = runner
   }
 
-  runners
+  list
 }
 
 fn is_vacancy(rows: csv.Reader) -> Bool { cell(rows, "name").lower_ascii() is "" | "vacant" }
