@@ -99,7 +99,7 @@ pub fn apply(edit plan: Schedule, list: StartList) -> List<Unbooked> {
 pub fn is_as_listed(runner: Runner, list: StartList) -> Bool {
   claim result == is_listed(runner, list)
 
-  list.get(runner.bib) is some(row) and row.course == runner.course and row.listed == runner.listed
+  list.get(runner.bib) is some(row) and row.is_unchanged_from(runner)
 }
 
 // The runners who are waiting for a start that the list no longer gives them.

@@ -16,7 +16,7 @@ pub data Start { runner: Runner, minute: Minute }
 // bib may have gone to someone else.
 pub fn Start.correct_name(edit self, list: StartList) {
   row = list.get(@runner.bib) else return
-  if row == Runner { ..@runner, name: row.name } { @runner.name = row.name }
+  if row.is_unchanged_from(@runner) { @runner.name = row.name }
 }
 
 // `starts` keeps the past ones too, since later runners have to keep their distance from them.
@@ -302,7 +302,7 @@ pub fn Schedule.strike_out(edit self, row: Runner) {
 // A row that has gone stays set aside, since it may come back as it was.
 pub fn Schedule.reinstate_changed(edit self, list: StartList) {
   @set_aside.retain((bib, was) => {
-    if list.get(bib) is some(row) { row == Runner { ..was, name: row.name } } else { true }
+    if list.get(bib) is some(row) { row.is_unchanged_from(was) } else { true }
   })
 }
 

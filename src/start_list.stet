@@ -14,6 +14,13 @@ pub spec fn is_same_entry(a: Runner, b: Runner) -> Bool {
   a.bib == b.bib and a.course == b.course and a.listed == b.listed
 }
 
+// Whether this row reads as it did, apart from its name.
+pub fn Runner.is_unchanged_from(self, was: Runner) -> Bool {
+  claim result == is_same_entry(self, was)
+
+  @listed == was.listed and @course == was.course and @bib == was.bib
+}
+
 pub data BadList { message: Text }
 
 const columns = ["bib", "name", "course", "start"]
