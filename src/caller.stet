@@ -1,6 +1,6 @@
 // The caller's decisions. It's told the time and what has happened, and uses no ports.
 import ./countdown { Beep, Countdown, is_on_the_minute }
-import ./entries { Unbooked }
+import ./entries { RefusedRow }
 import ./ledger { Ledger, Standing, StartId, id_of, is_counted, keeps_records }
 import ./promises {
   adds_none_a_day_ahead, adds_only_listed, books_the_list, first_minute, flags_none_early,
@@ -119,7 +119,7 @@ pub type Caller {
   // A flagged time counts as a start.
   claim every method except [mark_absent] {
     every bib in @flagged {
-      (old @flagged).has(bib) or any start in @ledger.unbooked { @ledger.counts_for(bib, start) }
+      (old @flagged).has(bib) or any start in @ledger.added { @ledger.counts_for(bib, start) }
     }
   }
 
@@ -477,10 +477,10 @@ fn Caller.follow_list(edit self) {
   @ledger.correct_names(@list)
   said = replace(edit @warnings, Set())
   clashed = replace(edit @clashing, Map())
-  unbooked = entries.apply(edit @plan, @list)
-  for at, row in unbooked {
+  refused = entries.apply(edit @plan, @list)
+  for at, row in refused {
     invariant flags_none_early(@plan, @list, @flagged)
-    invariant every done in unbooked[..at] {
+    invariant every done in refused[..at] {
       if done.refusal is :passed {
         @flagged.has(done.runner.bib)
           or any start in @plan.starts { @ledger.counts_for(done.runner.bib, start) }
@@ -527,7 +527,7 @@ fn Caller.clear_old_flags(edit self) {
 }
 
 // Flags a listed start that passed without being called, unless its runner has had another.
-fn Caller.flag_unscheduled(edit self, row: Unbooked, was_to_come: Bool) {
+fn Caller.flag_unscheduled(edit self, row: RefusedRow, was_to_come: Bool) {
   bib = row.runner.bib
   if @flagged.has(bib) or @plan.starts.any(start => @ledger.counts_for(bib, start)) { return }
   if @ledger.has_started(bib) { return }

@@ -5,7 +5,7 @@ import ./schedule { Refusal, Schedule, has_start, is_refusal_true, is_set_aside 
 import ./start_list { Runner, StartList, is_same_entry }
 
 // A row that the schedule doesn't follow. `minute` is the one that it asks for, after any holds.
-pub data Unbooked { runner: Runner, minute: Minute, refusal: Refusal }
+pub data RefusedRow { runner: Runner, minute: Minute, refusal: Refusal }
 
 pub spec fn is_listed(runner: Runner, list: StartList) -> Bool {
   list.get(runner.bib) is some(row) and is_same_entry(row, runner)
@@ -18,7 +18,7 @@ pub spec fn is_booked(plan: Schedule, row: Runner) -> Bool {
 
 // Runners whose rows are unchanged keep their starts, so a new row never displaces one, and a
 // latecomer keeps the minute that they were fitted into.
-pub fn apply(edit plan: Schedule, list: StartList) -> List<Unbooked> {
+pub fn apply(edit plan: Schedule, list: StartList) -> List<RefusedRow> {
   // Nobody who has been called is moved.
   claim schedule.keeps_called(old plan, plan) and plan.next == old plan.next
   claim plan.delay == old plan.delay and plan.rules == old plan.rules
@@ -83,17 +83,17 @@ pub fn apply(edit plan: Schedule, list: StartList) -> List<Unbooked> {
   plan.reinstate_changed(list)
 
   settled = settled_bibs(plan, list)
-  var unbooked = List<Unbooked>()
+  var refused_rows = List<RefusedRow>()
   for bib, runner in list {
     if settled.has(bib) or plan.set_aside.has(bib) { continue }
     listed = runner.listed else continue
     minute = listed + plan.delay
     if plan.book(runner, minute, list) is some(refusal) {
-      unbooked.push(Unbooked { runner, minute, refusal })
+      refused_rows.push(RefusedRow { runner, minute, refusal })
     }
   }
 
-  unbooked
+  refused_rows
 }
 
 pub fn is_as_listed(runner: Runner, list: StartList) -> Bool {

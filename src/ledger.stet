@@ -14,7 +14,7 @@ pub data StartId { bib: Text, minute: Minute }
 pub fn id_of(start: Start) -> StartId { StartId { bib: start.runner.bib, minute: start.minute } }
 
 pub type Ledger {
-  pub readonly unbooked: List<Start> = [],  // passed starts that need no place in the schedule
+  pub readonly added: List<Start> = [],  // flagged times, and starts that `left` brought back
   pub readonly confirmed: Set<StartId> = Set(),
   pub readonly struck: Set<StartId> = Set(),  // only passed starts, as others leave the schedule
   pub readonly last_struck: Map<Text, Start> = Map(),
@@ -22,11 +22,12 @@ pub type Ledger {
   claim every bib, start in @last_struck { start.runner.bib == bib }
   claim every method except [strike_out] { keeps_records(old self, self) }
 
-pub Ledger is Json
+// State folders keep the name that they've always had.
+pub Ledger is Json { added as "unbooked" }
 
 // There's such a start, and it isn't struck out.
 pub spec fn is_counted(id: StartId, booked: [Start], known: Ledger) -> Bool {
-  not known.struck.has(id) and (has_id(booked, id) or has_id(known.unbooked, id))
+  not known.struck.has(id) and (has_id(booked, id) or has_id(known.added, id))
 }
 
 spec fn has_id(starts: [Start], id: StartId) -> Bool {
@@ -36,7 +37,7 @@ spec fn has_id(starts: [Start], id: StartId) -> Bool {
 // Nothing has been forgotten or newly struck out.
 pub spec fn keeps_records(before: Ledger, after: Ledger) -> Bool {
   (every id in after.struck { before.struck.has(id) })
-    and every start in before.unbooked { has_id(after.unbooked, id_of(start)) }
+    and every start in before.added { has_id(after.added, id_of(start)) }
 }
 
 // The standing shows that start or a later one of its runner's, and not as absent.
@@ -63,7 +64,7 @@ pub fn Ledger.new() -> Ledger { Ledger {} }
 // Counts a start that has passed, whether or not the schedule has it.
 pub fn Ledger.add(edit self, take start: Start) {
   @struck.swap_remove(id_of(start))
-  @unbooked.push(start)
+  @added.push(start)
 }
 
 pub fn Ledger.confirm(edit self, starts: [Start]) {
@@ -78,7 +79,7 @@ pub fn Ledger.strike_out(edit self, shown: Standing) {
 }
 
 pub fn Ledger.correct_names(edit self, list: StartList) {
-  for edit start in @unbooked { start.correct_name(list) }
+  for edit start in @added { start.correct_name(list) }
   for _, edit start in @last_struck { start.correct_name(list) }
 }
 
@@ -115,7 +116,7 @@ pub fn Ledger.standings(self, booked: [Start], next: Int) -> List<Standing> {
 
   var bibs = Set.of(@last_struck.keys())
   for start in booked { bibs.add(start.runner.bib) }
-  for start in @unbooked { bibs.add(start.runner.bib) }
+  for start in @added { bibs.add(start.runner.bib) }
   prove every id: StartId {
     if is_counted(id, booked, self) { bibs.has(id.bib) }
   }
@@ -137,15 +138,15 @@ pub fn Ledger.standings(self, booked: [Start], next: Int) -> List<Standing> {
 
 fn Ledger.latest(self, bib: Str, booked: [Start]) -> Start? {
   claim if result is some(found) {
-    @counts_for(bib, found) and (booked.has(found) or @unbooked.has(found))
+    @counts_for(bib, found) and (booked.has(found) or @added.has(found))
   }
 
-  claim every start in booked + @unbooked {
+  claim every start in booked + @added {
     if @counts_for(bib, start) { result is some(found) and found.minute >= start.minute }
   }
 
   var latest: Start? = none
-  for start in @counted(bib, booked) + @counted(bib, @unbooked) {
+  for start in @counted(bib, booked) + @counted(bib, @added) {
     if latest is some(other) and other.minute > start.minute { continue }
     latest = start
   }

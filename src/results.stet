@@ -20,7 +20,7 @@ pub fn standings(state: saved.State, now: Duration) -> List<Standing> {
   next = if state.is_held { plan.next } else { max(plan.next, minute_of(now) + 1) }
   known = state.full_ledger(Map())
   prove if state.ledger is none {
-    every start in known.unbooked { ledger.is_counted(ledger.id_of(start), plan.starts, known) }
+    every start in known.added { ledger.is_counted(ledger.id_of(start), plan.starts, known) }
   }
 
   known.standings(plan.starts, next).sorted_by(one => (one.start.minute, one.start.runner.bib[..]))

@@ -28,7 +28,7 @@ pub fn State.full_ledger(self, list: StartList) -> Ledger {
     identical(result, kept)
   } else {
     result.struck.is_empty() and result.confirmed.is_empty() and every bib in @flagged {
-      any start in result.unbooked { start.runner.bib == bib }
+      any start in result.added { start.runner.bib == bib }
     }
   }
 
