@@ -1,11 +1,12 @@
 // The caller's decisions. It's told the time and what has happened, and uses no ports.
 import ./countdown { Beep, Countdown, is_on_the_minute }
 import ./entries { RefusedRow }
+import ./flags { Flags }
 import ./ledger { Ledger, Standing, StartId, id_of, is_counted, keeps_records }
 import ./promises {
-  adds_none_a_day_ahead, adds_only_listed, books_the_list, first_minute, flags_none_early,
-  flags_the_clashed, flags_the_passed, has_vacancy, is_kept, keeps_boxes, keeps_starts,
-  may_have_left, may_swap, moves_only, needs_no_flag, spaces_new_starts,
+  adds_none_a_day_ahead, adds_only_listed, books_the_list, first_minute, flags_the_clashed,
+  flags_the_overdue, flags_the_passed, has_vacancy, is_kept, keeps_boxes, keeps_starts,
+  may_have_left, may_swap, moves_only, spaces_new_starts,
 }
 import ./protocol { Frame, Name }
 import ./race_day { Minute, RaceDay, minute_of, unknown_minute }
@@ -30,8 +31,7 @@ pub type Caller {
   list: StartList,
   beeps: Countdown,
   last_tick: Duration,
-  flagged: Set<Text> = Set(),  // the bibs whose row's past time has been reported
-  clashing: Map<Text, Minute> = Map(),  // by bib, the listed times to come that aren't vacant
+  flags: Flags = Flags {},
   warnings: Set<Text> = Set(),  // what's still wrong with the list, so that it's said only once
   news: News = News {},
 }
@@ -90,16 +90,17 @@ pub type Caller {
 
   // A listed time that passes unscheduled is flagged, and whoever is flagged is reported.
   claim every pub method {
-    if flags_the_passed(old @plan, old @list, old @flagged, old @clashing, old @ledger) {
-      flags_the_passed(@plan, @list, @flagged, @clashing, @ledger)
+    if flags_the_passed(old @plan, old @list, old @flags, old @ledger) {
+      flags_the_passed(@plan, @list, @flags, @ledger)
     }
   }
   claim every pub method {
-    flags_the_clashed(old @clashing, old @plan, @plan, @list, @flagged, @ledger)
+    flags_the_clashed(old @flags.clashing, old @plan, @plan, @list, @flags, @ledger)
   }
   claim every method {
-    every bib in @flagged {
-      (old @flagged).has(bib) or any signal in @news.signals { signal.start.runner.bib == bib }
+    every bib in @flags.flagged {
+      (old @flags.flagged).has(bib)
+        or any signal in @news.signals { signal.start.runner.bib == bib }
     }
   }
 
@@ -118,8 +119,8 @@ pub type Caller {
 
   // A flagged time counts as a start.
   claim every method except [mark_absent] {
-    every bib in @flagged {
-      (old @flagged).has(bib) or any start in @ledger.added { @ledger.counts_for(bib, start) }
+    every bib in @flags.flagged {
+      (old @flags.flagged).has(bib) or any start in @ledger.added { @ledger.counts_for(bib, start) }
     }
   }
 
@@ -157,14 +158,14 @@ spec fn gives_none(signals: [Signal], from: Int) -> Bool {
 spec fn has_only_replied(before: Caller, after: Caller) -> Bool {
   identical(after.plan, before.plan)
     and identical(after.ledger, before.ledger)
-    and identical(after.flagged, before.flagged)
+    and identical(after.flags, before.flags)
     and after.news.signals == before.news.signals
     and after.news.notices.size == before.news.notices.size + 1
 }
 
 pub fn Caller.new(take day: RaceDay, rules: Rules, take list: StartList, now: Duration) -> Caller {
   claim identical(result.list, old list) and books_the_list(result.plan, result.list)
-  claim flags_the_passed(result.plan, result.list, result.flagged, result.clashing, result.ledger)
+  claim flags_the_passed(result.plan, result.list, result.flags, result.ledger)
   claim adds_only_listed(Schedule(rules, minute_of(now) + 1), result.plan, result.list)
   claim result.plan.delay == 0
     and result.plan.next == minute_of(now) + 1
@@ -184,13 +185,13 @@ pub fn Caller.restore(
   now: Duration,
 ) -> Caller {
   claim identical(result.list, old list) and books_the_list(result.plan, result.list)
-  claim flags_the_passed(result.plan, result.list, result.flagged, result.clashing, result.ledger)
+  claim flags_the_passed(result.plan, result.list, result.flags, result.ledger)
   claim flags_the_clashed(
     old state.clashing,
     old state.plan,
     result.plan,
     result.list,
-    result.flagged,
+    result.flags,
     result.ledger,
   )
   claim keeps_starts(old state.plan, result.plan, result.list)
@@ -233,8 +234,7 @@ pub fn Caller.restore(
     plan,
     is_held,
     ledger,
-    flagged,
-    clashing,
+    flags: Flags { flagged, clashing },
     list,
     beeps: Countdown(now),
     last_tick: now,
@@ -271,8 +271,8 @@ fn Caller.report_downtime(edit self) {
 pub fn Caller.state(self) -> saved.State {
   claim result.plan == @plan
     and result.is_held == @is_held
-    and result.flagged == @flagged
-    and result.clashing == @clashing
+    and result.flagged == @flags.flagged
+    and result.clashing == @flags.clashing
     and result.ledger == @ledger
     and result.unanswered == awaited_starts(@awaited)
 
@@ -281,8 +281,8 @@ pub fn Caller.state(self) -> saved.State {
     date: @day.date,
     plan: @plan,
     is_held: @is_held,
-    flagged: @flagged,
-    clashing: @clashing,
+    flagged: @flags.flagged,
+    clashing: @flags.clashing,
     unanswered,
     ledger: @ledger,
   }
@@ -443,7 +443,7 @@ fn Caller.report(edit self, starts: [Start], outcome: Outcome) {
 
 pub fn Caller.change_list(edit self, take list: StartList) {
   claim identical(@list, old list) and books_the_list(@plan, @list)
-  claim flags_the_passed(@plan, @list, @flagged, @clashing, @ledger)
+  claim flags_the_passed(@plan, @list, @flags, @ledger)
 
   @list = list
   @tell("the start list now has {@list.size.with_noun("runner", "runners")}")
@@ -459,86 +459,37 @@ fn Caller.tell_lost_starts(edit self, waiting: Set<Text>) {
 // This also runs each minute, since a row that was refused may have become possible, or overdue.
 fn Caller.follow_list(edit self) {
   claim books_the_list(@plan, @list) and @awaited == old @awaited
-  claim flags_the_passed(@plan, @list, @flagged, @clashing, @ledger)
+  claim flags_the_passed(@plan, @list, @flags, @ledger)
   claim keeps_starts(old @plan, @plan, @list) and adds_only_listed(old @plan, @plan, @list)
   claim spaces_new_starts(old @plan, @plan, @list)
-  claim every bib, row in @list {
-    if row.listed is some(listed)
-        and (old @clashing).get(bib) == listed
-        and listed + @plan.delay < @plan.next {
-      @flagged.has(bib) or needs_no_flag(row, @plan, @ledger)
-    }
-  }
-
+  claim flags_the_overdue(old @flags.clashing, @plan, @list, @flags, @ledger)
   claim every _, row in @list { is_set_aside(@plan, row) == is_set_aside(old @plan, row) }
   claim identical(@ledger.confirmed, old @ledger.confirmed)
 
-  @clear_old_flags()
   @ledger.correct_names(@list)
-  said = replace(edit @warnings, Set())
-  clashed = replace(edit @clashing, Map())
   refused = entries.apply(edit @plan, @list)
-  for at, row in refused {
-    invariant flags_none_early(@plan, @list, @flagged)
-    invariant every done in refused[..at] {
-      if done.refusal is :passed {
-        @flagged.has(done.runner.bib)
-          or any start in @plan.starts { @ledger.counts_for(done.runner.bib, start) }
-          or @ledger.has_started(done.runner.bib)
-          or (@ledger.has_struck_start(done.runner.bib)
-            and clashed.get(done.runner.bib) != done.runner.listed)
-      } else if done.refusal is :too_close {
-        @clashing.get(done.runner.bib) == done.runner.listed
-      }
-    }
-
-    bib = row.runner.bib
-    match row.refusal {
-      :passed => @flag_unscheduled(row, was_to_come: clashed.get(bib) == row.runner.listed)
-      :too_close => {
-        @clashing[bib] = row.minute - @plan.delay
-        @warnings.add(
-          "bib {bib} isn't scheduled: too close to another start on {row.runner.course}"
-        )
-      }
-      :already_waiting(_) =>
-        @warnings.add("bib {bib} has been called, and keeps that start and course")
-    }
-  }
-
-  for warning in @warnings.difference(said) { @tell(warning) }
+  missed = @flags.update(refused, @plan, @list, edit @ledger)
+  @report(missed, :unscheduled)
+  @warn_about(refused)
   @news.has_changed = true
 }
 
-// A runner who has been given a new time may miss that one too.
-fn Caller.clear_old_flags(edit self) {
-  claim flags_none_early(@plan, @list, @flagged)
-  claim every bib, row in @list {
-    if row.listed is some(listed) and listed + @plan.delay < @plan.next {
-      @flagged.has(bib) == (old @flagged).has(bib)
-    }
+fn Caller.warn_about(edit self, refused: [RefusedRow]) {
+  said = replace(edit @warnings, Set())
+  for row in refused {
+    if warning_for(row) is some(warning) { @warnings.add(warning) }
   }
 
-  for bib, row in @list {
-    if row.listed is some(listed) and listed + @plan.delay >= @plan.next {
-      @flagged.swap_remove(bib)
-    }
-  }
+  for warning in @warnings.difference(said) { @tell(warning) }
 }
 
-// Flags a listed start that passed without being called, unless its runner has had another.
-fn Caller.flag_unscheduled(edit self, row: RefusedRow, was_to_come: Bool) {
+fn warning_for(row: RefusedRow) -> Text? {
   bib = row.runner.bib
-  if @flagged.has(bib) or @plan.starts.any(start => @ledger.counts_for(bib, start)) { return }
-  if @ledger.has_started(bib) { return }
-
-  // A time that was already past when it was listed may just record the start that's struck out.
-  if not was_to_come and @ledger.has_struck_start(bib) { return }
-
-  @flagged.add(bib)
-  start = Start { runner: row.runner, minute: row.minute }
-  @ledger.add(start)
-  @report([start], :unscheduled)
+  match row.refusal {
+    :too_close => "bib {bib} isn't scheduled: too close to another start on {row.runner.course}"
+    :already_waiting(_) => "bib {bib} has been called, and keeps that start and course"
+    :passed => none
+  }
 }
 
 pub fn Caller.hold(edit self) {

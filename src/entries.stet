@@ -16,6 +16,22 @@ pub spec fn is_booked(plan: Schedule, row: Runner) -> Bool {
   any start in plan.starts { is_same_entry(start.runner, row) }
 }
 
+// Every row with a time has a start, is set aside or is refused, and each refusal is true.
+pub spec fn accounts_for_the_list(refused: [RefusedRow], plan: Schedule, list: StartList) -> Bool {
+  (every _, row in list {
+    row.listed is none
+      or is_booked(plan, row)
+      or is_set_aside(plan, row)
+      or any one in refused { one.runner == row }
+  })
+    and every one in refused {
+      list.get(one.runner.bib) == one.runner
+        and one.runner.listed is some(listed)
+        and one.minute == listed + plan.delay
+        and is_refusal_true(plan, list, one.runner, one.minute, one.refusal)
+    }
+}
+
 // Runners whose rows are unchanged keep their starts, so a new row never displaces one, and a
 // latecomer keeps the minute that they were fitted into.
 pub fn apply(edit plan: Schedule, list: StartList) -> List<RefusedRow> {
@@ -35,20 +51,7 @@ pub fn apply(edit plan: Schedule, list: StartList) -> List<RefusedRow> {
     (old plan.starts).has(start) or list.get(start.runner.bib) == start.runner
   }
 
-  // Every row with a time has a start, is set aside or is returned for a true reason.
-  claim every _, row in list {
-    row.listed is none
-      or is_booked(plan, row)
-      or is_set_aside(plan, row)
-      or any refused in result { refused.runner == row }
-  }
-
-  claim every refused in result {
-    list.get(refused.runner.bib) == refused.runner
-      and refused.runner.listed is some(listed)
-      and refused.minute == listed + plan.delay
-      and is_refusal_true(plan, list, refused.runner, refused.minute, refused.refusal)
-  }
+  claim accounts_for_the_list(result, plan, list)
 
   // A new start is still to come, at its listed time plus the delay.
   claim every start in plan.starts {

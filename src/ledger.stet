@@ -158,13 +158,6 @@ fn Ledger.counted(self, bib: Str, starts: [Start]) -> List<Start> {
   starts.filter(start => @counts_for(bib, start))
 }
 
-// Whether the runner is known to have set off, at a start that isn't struck out.
-pub fn Ledger.has_started(self, bib: Str) -> Bool {
-  @confirmed.any(id => id.bib == bib and not @struck.has(id))
-}
-
-pub fn Ledger.has_struck_start(self, bib: Str) -> Bool { @struck.any(id => id.bib == bib) }
-
 // Whether this is one of the runner's starts, and isn't struck out.
 pub fn Ledger.counts_for(self, bib: Str, start: Start) -> Bool {
   start.runner.bib == bib and not @struck.has(id_of(start))

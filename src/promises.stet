@@ -1,5 +1,6 @@
 // The terms in which the caller's claims state the rules of the start. None of this runs.
 import ./entries { is_booked, is_listed }
+import ./flags { Flags }
 import ./ledger { Ledger, StartId, is_counted }
 import ./race_day { Minute }
 import ./schedule { Schedule, Start, has_room, has_room_to_swap, has_start, is_set_aside }
@@ -23,33 +24,38 @@ spec fn is_blocked(plan: Schedule, list: StartList, row: Runner, minute: Int) ->
   }
 }
 
-// An unscheduled time that has passed is flagged, and one that's to come is kept as a clash. If a
-// passed start of its runner's is struck out, `flags_the_clashed` says when it's flagged.
-pub spec fn flags_the_passed(
-  plan: Schedule,
-  list: StartList,
-  flagged: Set<Text>,
-  clashing: Map<Text, Minute>,
-  known: Ledger,
-) -> Bool {
-  flags_none_early(plan, list, flagged) and every bib, row in list {
+// Every listed time that has passed is flagged, unless it needs no flag or its runner has a passed
+// start that's struck out. No time to come is flagged, and one that isn't dealt with is remembered
+// as a clash.
+pub spec fn flags_the_passed(plan: Schedule, list: StartList, flags: Flags, known: Ledger) -> Bool {
+  flags_none_early(plan, list, flags) and every bib, row in list {
     if row.listed is some(listed) {
       if listed + plan.delay < plan.next {
-        flagged.has(bib) or needs_no_flag(row, plan, known) or known.has_struck_start(bib)
+        flags.flagged.has(bib) or needs_no_flag(row, plan, known) or has_struck_start(bib, known)
       } else {
-        clashing.get(bib) == listed or is_dealt_with(row, plan)
+        flags.clashing.get(bib) == listed or is_dealt_with(row, plan)
       }
     }
   }
 }
 
-// A time that clashed while it was to come is flagged once it has passed.
+// A row that's still to come has no flag, so one for an earlier time can't stand in for its own.
+pub spec fn flags_none_early(plan: Schedule, list: StartList, flags: Flags) -> Bool {
+  every bib, row in list {
+    if row.listed is some(listed) and listed + plan.delay >= plan.next {
+      not flags.flagged.has(bib)
+    }
+  }
+}
+
+// A time that clashed while it was to come is flagged once it has passed, unless it needs no flag.
+// That holds even if its runner has a passed start that's struck out.
 pub spec fn flags_the_clashed(
   clashed: Map<Text, Minute>,
   before: Schedule,
   after: Schedule,
   list: StartList,
-  flagged: Set<Text>,
+  flags: Flags,
   known: Ledger,
 ) -> Bool {
   every bib, row in list {
@@ -57,7 +63,24 @@ pub spec fn flags_the_clashed(
         and clashed.get(bib) == listed
         and listed + before.delay >= before.next
         and listed + after.delay < after.next {
-      flagged.has(bib) or needs_no_flag(row, after, known)
+      flags.flagged.has(bib) or needs_no_flag(row, after, known)
+    }
+  }
+}
+
+// Each of the `clashed` times that has passed is flagged, unless its row needs no flag.
+pub spec fn flags_the_overdue(
+  clashed: Map<Text, Minute>,
+  plan: Schedule,
+  list: StartList,
+  flags: Flags,
+  known: Ledger,
+) -> Bool {
+  every bib, row in list {
+    if row.listed is some(listed)
+        and clashed.get(bib) == listed
+        and listed + plan.delay < plan.next {
+      flags.flagged.has(bib) or needs_no_flag(row, plan, known)
     }
   }
 }
@@ -67,18 +90,19 @@ spec fn is_dealt_with(row: Runner, plan: Schedule) -> Bool {
   is_booked(plan, row) or is_set_aside(plan, row) or plan.upcoming(row.bib) is not none
 }
 
-// Or else they've had another start, which isn't struck out.
+// A row needs no flag if it was booked or set aside, or its runner has another start that counts.
 pub spec fn needs_no_flag(row: Runner, plan: Schedule, known: Ledger) -> Bool {
-  is_dealt_with(row, plan)
-    or known.has_started(row.bib)
-    or any start in plan.starts { known.counts_for(row.bib, start) }
+  is_dealt_with(row, plan) or has_another_start(row.bib, plan, known)
 }
 
-// A row that's still to come has no flag, so one for an earlier time can't stand in for its own.
-pub spec fn flags_none_early(plan: Schedule, list: StartList, flagged: Set<Text>) -> Bool {
-  every bib, row in list {
-    if row.listed is some(listed) and listed + plan.delay >= plan.next { not flagged.has(bib) }
-  }
+// The runner has a scheduled or confirmed start that isn't struck out.
+spec fn has_another_start(bib: Str, plan: Schedule, known: Ledger) -> Bool {
+  (any id in known.confirmed { id.bib == bib and not known.struck.has(id) })
+    or any start in plan.starts { known.counts_for(bib, start) }
+}
+
+spec fn has_struck_start(bib: Str, known: Ledger) -> Bool {
+  any id in known.struck { id.bib == bib }
 }
 
 // The first minute that can still be started. After a hold, that's over 10 s away.
