@@ -9,7 +9,7 @@ import ./promises {
   may_have_left, may_swap, moves_only, spaces_new_starts,
 }
 import ./protocol { Frame, Name }
-import ./race_day { Minute, RaceDay, minute_of, unknown_minute }
+import ./race_day { Limit, Minute, RaceDay, minute_of, unknown_minute }
 import ./saved
 import ./schedule { Rules, Schedule, Start, has_start, is_set_aside }
 import ./signals { Answer, Awaited, BeeperId, Outcome, Signal }
@@ -538,7 +538,7 @@ pub fn Caller.fit_latecomer(edit self, bib: Str) {
   // there's one before the horizon.
   claim if @list.get(bib) is some(row)
       and (old @plan).upcoming(bib) is none
-      and has_vacancy(old @plan, @list, row.course, @day.horizon(@last_tick)) {
+      and has_vacancy(old @plan, @list, row.course, @day.horizon(@last_tick).minute) {
     @plan.starts.size == old @plan.starts.size + 1
       and @plan.starts.last() is some(added)
       and added.runner == row
@@ -551,10 +551,12 @@ pub fn Caller.fit_latecomer(edit self, bib: Str) {
   }
 
   runner = @list.get(bib) else return @tell(describe_unlisted(bib))
-  minute = @plan.fit(runner, @list, @day.horizon(@last_tick)) catch e {
+  horizon = @day.horizon(@last_tick)
+  minute = @plan.fit(runner, @list, horizon.minute) catch e {
     return match e {
       schedule.NotLate(booked) => @tell_not_late(bib, booked.minute)
-      schedule.NoVacancy(_) => @tell_too_far(bib, "the first vacant minute on {runner.course}")
+      schedule.NoVacancy(_) =>
+        @tell_too_far(bib, "the first vacant minute on {runner.course}", horizon.limit)
     }
   }
 
@@ -570,7 +572,7 @@ pub fn Caller.fit_latecomer_at(edit self, bib: Str, time: Str) {
       and (old @plan).upcoming(bib) is none
       and minute >= @plan.next
       and minute * 60_000_000 - @last_tick.micros() >= 10_000_000
-      and minute < @day.horizon(@last_tick)
+      and minute < @day.horizon(@last_tick).minute
       and schedule.has_room(old @plan, @list, row.course, minute) {
     @plan.starts == old @plan.starts + [Start { runner: row, minute }]
   } else {
@@ -585,7 +587,8 @@ pub fn Caller.fit_latecomer_at(edit self, bib: Str, time: Str) {
   if @is_held { return @tell("{refused}: the start is held") }
   too_soon = "{refused}: {time} on {@day.date} has passed, or is less than 10 s away"
   if minute * 1m < @last_tick + least_notice { return @tell(too_soon) }
-  if minute >= @day.horizon(@last_tick) { return @tell_too_far(bib, time) }
+  horizon = @day.horizon(@last_tick)
+  if minute >= horizon.minute { return @tell_too_far(bib, time, horizon.limit) }
 
   match @plan.book(runner, minute, @list) {
     none => @announce_fitted(bib, minute)
@@ -599,8 +602,12 @@ fn Caller.announce_fitted(edit self, bib: Str, minute: Minute) {
   @announce("bib {bib} is fitted in: {@describe_place(minute)}")
 }
 
-fn Caller.tell_too_far(edit self, bib: Str, time: Str) {
-  reason = if @last_tick >= 0s { "is 24 hours or more away" } else { "is 48:00 or later" }
+fn Caller.tell_too_far(edit self, bib: Str, time: Str, limit: Limit) {
+  reason = match limit {
+    :a_day_away => "is 24 hours or more away"
+    :third_day => "is 48:00 or later"
+  }
+
   @tell("bib {bib} isn't fitted in: {time} {reason}")
 }
 
@@ -610,10 +617,9 @@ fn Caller.tell_not_late(edit self, bib: Str, booked: Minute) {
 
 fn Caller.describe_place(self, minute: Minute) -> Text {
   time = @day.show_minute(minute)
-  if minute < @plan.first_uncalled() {
-    "go to box {minute - @plan.next + 1} now, and start at {time}"
-  } else {
-    "called at {@day.show_minute(minute - @plan.rules.boxes)}, to start at {time}"
+  match @plan.place_for(minute) {
+    :in_box(box) => "go to box {box} now, and start at {time}"
+    :called_at(call) => "called at {@day.show_minute(call)}, to start at {time}"
   }
 }
 
@@ -759,12 +765,10 @@ fn Caller.describe_standing(self, bib: Str) -> Text {
   }
 
   summary = "bib {bib}: {status.name}, {time}"
-  if status is not :waiting {
-    summary
-  } else if start.minute < @plan.first_uncalled() {
-    "{summary}, in box {start.minute - @plan.next + 1}"
-  } else {
-    "{summary}, called at {@day.show_minute(start.minute - @plan.rules.boxes)}"
+  if status is not :waiting { return summary }
+  match @plan.place_for(start.minute) {
+    :in_box(box) => "{summary}, in box {box}"
+    :called_at(call) => "{summary}, called at {@day.show_minute(call)}"
   }
 }
 

@@ -34,15 +34,28 @@ pub fn RaceDay.show_minute(self, minute: Int) -> Text {
   @local.format("%H:%M", @began + minute * 1m)
 }
 
-// Returns the first minute that's too far ahead to tell a runner without its date.
-pub fn RaceDay.horizon(self, now: Duration) -> Int {
+// The first minute that's too far ahead to tell a runner without its date, and what makes it so.
+pub data Horizon { minute: Int, limit: Limit }
+
+pub type Limit = a_day_away | third_day
+
+pub fn RaceDay.horizon(self, now: Duration) -> Horizon {
   claim if now >= 0s {
-    (result - 1) * 60_000_000 < now.micros() + 24 * 60 * 60_000_000 <= result * 60_000_000
+    (result.minute - 1) * 60_000_000
+      < now.micros() + 24 * 60 * 60_000_000
+      <= result.minute * 60_000_000
   }
 
-  if now >= 0s { return now.micros().ceil_div(60_000_000) + 24 * 60 }
-  third_day = @date.plus_days(2) else return 48 * 60  // The calendar ends before then.
-  minute_of(@time_at(@local.start_of_day(third_day)))
+  if now >= 0s {
+    Horizon { minute: now.micros().ceil_div(60_000_000) + 24 * 60, limit: :a_day_away }
+  } else {
+    Horizon { minute: @start_of_third_day(), limit: :third_day }
+  }
+}
+
+fn RaceDay.start_of_third_day(self) -> Minute {
+  date = @date.plus_days(2) else return 48 * 60  // The calendar ends before then.
+  minute_of(@time_at(@local.start_of_day(date)))
 }
 
 // Reads a start time such as 9:05 or 09:05:00, or 24:05 for five past midnight on the next day.

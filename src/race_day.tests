@@ -27,6 +27,6 @@ test "minutes are counted as they pass when the clocks change" {
 
 test "before the race day the horizon is 48:00 on the clocks, and then it's 24 real hours away" {
   day = in_sweden(each("2027-03-27", "2027-03-28", "2027-06-01", "2027-10-31"))
-  expect day.horizon(-1s) == day.read_minute("48:00")
-  expect day.horizon(1h) == 25 * 60
+  expect day.horizon(-1s).minute == day.read_minute("48:00")
+  expect day.horizon(1h).minute == 25 * 60
 }

@@ -82,6 +82,17 @@ pub fn Schedule.new(rules: Rules, next: Minute) -> Schedule { Schedule { rules, 
 // The first minute whose runners haven't been called into a box.
 pub fn Schedule.first_uncalled(self) -> Int { @next + @rules.boxes }
 
+// A waiting runner is in a box, or is behind the boxes until the minute of their call.
+pub type Place = in_box(Int) | called_at(Int)
+
+pub fn Schedule.place_for(self, minute: Minute) -> Place {
+  if minute < @first_uncalled() {
+    :in_box(minute - @next + 1)
+  } else {
+    :called_at(minute - @rules.boxes)
+  }
+}
+
 pub fn Schedule.runners_at(self, minute: Int) -> List<Runner> {
   @starts.filter(start => start.minute == minute).map(start => start.runner)
 }
