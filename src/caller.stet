@@ -9,11 +9,12 @@ import ./promises {
   may_have_left, may_swap, moves_only, spaces_new_starts,
 }
 import ./protocol { Frame, Name }
-import ./race_day { Limit, Minute, RaceDay, minute_of, unknown_minute }
+import ./race_day { Minute, RaceDay, minute_of }
 import ./saved
 import ./schedule { Rules, Schedule, Start, has_start, is_set_aside }
 import ./signals { Answer, Awaited, BeeperId, Outcome, Signal }
 import ./start_list { StartList }
+import ./wording { LateProblem, RefusedCommand, SwapProblem }
 
 // Runners get at least this long before their start, after a hold or when it's chosen for them.
 const least_notice = 10s
@@ -246,7 +247,7 @@ pub fn Caller.restore(
   waiting = caller.plan.waiting_bibs()
   if is_held {
     caller.plan.hold_until(earliest_after_hold(now))
-    caller.tell("the start is still held")
+    caller.tell(wording.still_held)
   }
 
   caller.follow_list()
@@ -341,9 +342,7 @@ pub fn Caller.tick(edit self, now: Duration, beepers: [BeeperId]) -> Beep? {
       and beep.minute == sent.minute
   }
 
-  if now < @last_tick - 1s {
-    @tell("the clock has gone back: nothing that has passed is repeated")
-  }
+  if now < @last_tick - 1s { @tell(wording.clock_went_back) }
 
   @last_tick = now
   if @awaited is some(awaited) and awaited.has_expired(now) { @settle(:no_answer) }
@@ -435,10 +434,7 @@ fn Caller.report(edit self, starts: [Start], outcome: Outcome) {
   @news.signals.append(signals.all_with(starts, outcome))
   @news.has_changed = true
   if outcome is :given { return @ledger.confirm(starts) }
-  for start in starts {
-    time = @day.show_minute(start.minute)
-    @tell("{outcome.status} start of bib {start.runner.bib} at {time}: {outcome.reason}")
-  }
+  for start in starts { @tell(wording.not_given(start, outcome, @day)) }
 }
 
 pub fn Caller.change_list(edit self, take list: StartList) {
@@ -446,14 +442,14 @@ pub fn Caller.change_list(edit self, take list: StartList) {
   claim flags_the_passed(@plan, @list, @flags, @ledger)
 
   @list = list
-  @tell("the start list now has {@list.size.with_noun("runner", "runners")}")
+  @tell(wording.new_list(@list.size))
   waiting = @plan.waiting_bibs()
   @follow_list()
   @tell_lost_starts(waiting)
 }
 
 fn Caller.tell_lost_starts(edit self, waiting: Set<Text>) {
-  for bib in waiting.difference(@plan.waiting_bibs()) { @tell("bib {bib} no longer has a start") }
+  for bib in waiting.difference(@plan.waiting_bibs()) { @tell(wording.lost_start(bib)) }
 }
 
 // This also runs each minute, since a row that was refused may have become possible, or overdue.
@@ -477,19 +473,10 @@ fn Caller.follow_list(edit self) {
 fn Caller.warn_about(edit self, refused: [RefusedRow]) {
   said = replace(edit @warnings, Set())
   for row in refused {
-    if warning_for(row) is some(warning) { @warnings.add(warning) }
+    if wording.row_warning(row) is some(warning) { @warnings.add(warning) }
   }
 
   for warning in @warnings.difference(said) { @tell(warning) }
-}
-
-fn warning_for(row: RefusedRow) -> Text? {
-  bib = row.runner.bib
-  match row.refusal {
-    :too_close => "bib {bib} isn't scheduled: too close to another start on {row.runner.course}"
-    :already_waiting(_) => "bib {bib} has been called, and keeps that start and course"
-    :passed => none
-  }
 }
 
 pub fn Caller.hold(edit self) {
@@ -501,10 +488,10 @@ pub fn Caller.hold(edit self) {
       max(old @plan.next, first_minute(@last_tick, true))
     }
 
-  if @is_held { return @tell("the start is already held") }
+  if @is_held { return @refuse(:already_held) }
   @is_held = true
   @extend_hold()
-  @announce("the start is held")
+  @announce(wording.held)
 }
 
 fn Caller.extend_hold(edit self) {
@@ -523,9 +510,9 @@ fn earliest_after_hold(now: Duration) -> Minute { minute_of(now + least_notice) 
 pub fn Caller.resume(edit self) {
   claim not @is_held
 
-  if not @is_held { return @tell("the start isn't held") }
+  if not @is_held { return @refuse(:not_held) }
   @is_held = false
-  @announce("resumed: the start is {@plan.delay} min behind the list")
+  @announce(wording.resumed(@plan.delay))
 }
 
 pub fn Caller.fit_latecomer(edit self, bib: Str) {
@@ -550,17 +537,16 @@ pub fn Caller.fit_latecomer(edit self, bib: Str) {
     @plan.starts == old @plan.starts
   }
 
-  runner = @list.get(bib) else return @tell(describe_unlisted(bib))
+  runner = @list.get(bib) else return @refuse(:unlisted(bib))
   horizon = @day.horizon(@last_tick)
   minute = @plan.fit(runner, @list, horizon.minute) catch e {
-    return match e {
-      schedule.NotLate(booked) => @tell_not_late(bib, booked.minute)
-      schedule.NoVacancy(_) =>
-        @tell_too_far(bib, "the first vacant minute on {runner.course}", horizon.limit)
-    }
+    return @refuse(match e {
+      schedule.NotLate(booked) => :not_late(bib, booked.minute)
+      schedule.NoVacancy(_) => :not_fitted_in(bib, :no_vacancy(runner.course, horizon.limit))
+    })
   }
 
-  @announce_fitted(bib, minute)
+  @announce(wording.fitted_in(bib, minute, @plan, @day))
 }
 
 // Gives a latecomer exactly this time on the clock, even if it's in a box.
@@ -579,49 +565,26 @@ pub fn Caller.fit_latecomer_at(edit self, bib: Str, time: Str) {
     @plan.starts == old @plan.starts
   }
 
-  runner = @list.get(bib) else return @tell(describe_unlisted(bib))
-  refused = "bib {bib} isn't fitted in"
-  minute = @day.read_minute(time)
-    else return @tell("{refused}: {time} isn't a start minute, such as 10:04")
-
-  if @is_held { return @tell("{refused}: the start is held") }
-  too_soon = "{refused}: {time} on {@day.date} has passed, or is less than 10 s away"
-  if minute * 1m < @last_tick + least_notice { return @tell(too_soon) }
-  horizon = @day.horizon(@last_tick)
-  if minute >= horizon.minute { return @tell_too_far(bib, time, horizon.limit) }
-
+  runner = @list.get(bib) else return @refuse(:unlisted(bib))
+  minute = @minute_to_give(time) catch problem { return @refuse(:not_fitted_in(bib, problem)) }
   match @plan.book(runner, minute, @list) {
-    none => @announce_fitted(bib, minute)
-    some(:already_waiting(booked)) => @tell_not_late(bib, booked)
-    some(:passed) => @tell(too_soon)
-    some(:too_close) => @tell("{refused}: {time} is too close to another start on {runner.course}")
+    none => @announce(wording.fitted_in(bib, minute, @plan, @day))
+    some(:already_waiting(booked)) => @refuse(:not_late(bib, booked))
+    some(:passed) => @refuse(:not_fitted_in(bib, :too_soon(time)))
+    some(:too_close) => @refuse(:not_fitted_in(bib, :too_close(time, runner.course)))
   }
 }
 
-fn Caller.announce_fitted(edit self, bib: Str, minute: Minute) {
-  @announce("bib {bib} is fitted in: {@describe_place(minute)}")
+fn Caller.minute_to_give(self, time: Str) -> Minute {
+  minute = @day.read_minute(time) else fail LateProblem.not_a_minute(time)
+  if @is_held { fail LateProblem.held }
+  if @is_too_soon(minute) { fail LateProblem.too_soon(time) }
+  horizon = @day.horizon(@last_tick)
+  if minute >= horizon.minute { fail LateProblem.too_far(time, horizon.limit) }
+  minute
 }
 
-fn Caller.tell_too_far(edit self, bib: Str, time: Str, limit: Limit) {
-  reason = match limit {
-    :a_day_away => "is 24 hours or more away"
-    :third_day => "is 48:00 or later"
-  }
-
-  @tell("bib {bib} isn't fitted in: {time} {reason}")
-}
-
-fn Caller.tell_not_late(edit self, bib: Str, booked: Minute) {
-  @tell("bib {bib} isn't late: {@describe_place(booked)}")
-}
-
-fn Caller.describe_place(self, minute: Minute) -> Text {
-  time = @day.show_minute(minute)
-  match @plan.place_for(minute) {
-    :in_box(box) => "go to box {box} now, and start at {time}"
-    :called_at(call) => "called at {@day.show_minute(call)}, to start at {time}"
-  }
-}
+fn Caller.is_too_soon(self, minute: Minute) -> Bool { minute * 1m < @last_tick + least_notice }
 
 // Gives each of two waiting runners the other's minute, even if it's in a box.
 pub fn Caller.swap(edit self, first: Str, second: Str) {
@@ -639,39 +602,30 @@ pub fn Caller.swap(edit self, first: Str, second: Str) {
     has_only_replied(old self, self)
   }
 
-  if @is_held { return @refuse_swap("the start is held") }
-  if first == second { return @refuse_swap("bib {first} is given twice") }
-  one = @start_to_swap(first) catch e { return @refuse_swap(e.reason) }
-  other = @start_to_swap(second) catch e { return @refuse_swap(e.reason) }
-  @plan.swap(one, other, @list) catch e {
-    Start { runner, minute } = e.wanted
-    moved = "bib {runner.bib} at {@day.show_minute(minute)}"
-    return @refuse_swap("{moved} would be too close to another start on {runner.course}")
-  }
+  @exchange_minutes(first, second) catch problem { return @refuse(:not_swapped(problem)) }
 
   // A minute that's given up may make room for a row that clashed with it.
   @follow_list()
-  @announce(@describe_standing(first))
-  @announce(@describe_standing(second))
+  @announce_standing(first)
+  @announce_standing(second)
 }
 
-data Unswappable { reason: Text }
+fn Caller.exchange_minutes(edit self, first: Str, second: Str) {
+  if @is_held { fail SwapProblem.held }
+  if first == second { fail SwapProblem.given_twice(first) }
+  one = @start_to_swap(first)
+  other = @start_to_swap(second)
+  @plan.swap(one, other, @list) catch e { fail SwapProblem.too_close(e.wanted) }
+}
 
 fn Caller.start_to_swap(self, bib: Str) -> Start {
-  start = @plan.waiting_start(bib) else fail Unswappable { reason: "bib {bib} isn't waiting" }
-  if start.minute * 1m < @last_tick + least_notice {
-    fail Unswappable { reason: "bib {bib} starts in less than 10 s" }
-  }
+  start = @plan.waiting_start(bib) else fail SwapProblem.not_waiting(bib)
+  if @is_too_soon(start.minute) { fail SwapProblem.too_soon(bib) }
 
   // Such a start lasts only because it has been called, and would be withdrawn behind the boxes.
-  if not entries.is_as_listed(start.runner, @list) {
-    fail Unswappable { reason: "bib {bib} is in a box for a row that has changed or gone" }
-  }
-
+  if not entries.is_as_listed(start.runner, @list) { fail SwapProblem.row_changed(bib) }
   start
 }
-
-pub fn Caller.refuse_swap(edit self, reason: Str) { @tell("not swapped: {reason}") }
 
 // Strikes out the start that the runner's standing comes from.
 pub fn Caller.mark_absent(edit self, bib: Str) {
@@ -700,15 +654,15 @@ pub fn Caller.mark_absent(edit self, bib: Str) {
     has_only_replied(old self, self)
   }
 
-  shown = @standing(bib) else return @tell_standing(bib)
-  if shown.status is :absent { return @refuse(bib, "every start is already struck out") }
+  shown = @standing(bib) else return @refuse(@why_no_standing(bib))
+  if shown.status is :absent { return @refuse(:not_marked(shown, :already_struck_out)) }
 
   row = @list.get(bib) else @plan.set_aside.get(bib) else shown.start.runner
   @plan.strike_out(row)
   @ledger.strike_out(shown)
   @news.signals.push(Signal { start: shown.start, outcome: :absent })
   @follow_list()
-  @announce(@describe_standing(bib))
+  @announce_standing(bib)
 }
 
 // Records that the runner set off at the time shown. It books nothing, since an absent runner's
@@ -725,22 +679,19 @@ pub fn Caller.mark_left(edit self, bib: Str) {
     has_only_replied(old self, self)
   }
 
-  Standing { start, status } = @standing(bib) else return @tell_standing(bib)
-  if status is :started { return @refuse(bib, "that's already confirmed") }
+  shown = @standing(bib) else return @refuse(@why_no_standing(bib))
+  Standing { start, status } = shown
+  if status is :started { return @refuse(:not_marked(shown, :already_confirmed)) }
 
   // During a hold, the schedule's next minute runs ahead of the clock.
   if status is :waiting or (status is :absent and start.minute > minute_of(@last_tick)) {
-    return @refuse(bib, "that time hasn't passed")
+    return @refuse(:not_marked(shown, :not_passed))
   }
 
   if status is :absent { @ledger.add(start) }
   @ledger.confirm([start])
   @news.signals.push(Signal { start, outcome: :left })
-  @announce(@describe_standing(bib))
-}
-
-fn Caller.refuse(edit self, bib: Str, reason: Str) {
-  @tell("{@describe_standing(bib)} (unchanged, since {reason})")
+  @announce_standing(bib)
 }
 
 pub fn Caller.standing(self, bib: Str) -> Standing? {
@@ -750,35 +701,27 @@ pub fn Caller.standing(self, bib: Str) -> Standing? {
 pub fn Caller.tell_standing(edit self, bib: Str) {
   claim has_only_replied(old self, self)
 
-  @tell(@describe_standing(bib))
+  shown = @standing(bib) else return @refuse(@why_no_standing(bib))
+  @tell(wording.standing(shown, @plan, @day))
 }
 
-fn Caller.describe_standing(self, bib: Str) -> Text {
-  Standing { start, status } = @standing(bib) else {
-    return if @list.has(bib) { "bib {bib} has no start" } else { describe_unlisted(bib) }
-  }
-
-  time = if start.minute == unknown_minute {
-    "time unknown"
-  } else {
-    @day.show_minute(start.minute)
-  }
-
-  summary = "bib {bib}: {status.name}, {time}"
-  if status is not :waiting { return summary }
-  match @plan.place_for(start.minute) {
-    :in_box(box) => "{summary}, in box {box}"
-    :called_at(call) => "{summary}, called at {@day.show_minute(call)}"
-  }
+fn Caller.announce_standing(edit self, bib: Str) {
+  @news.has_changed = true
+  @tell_standing(bib)
 }
 
-fn describe_unlisted(bib: Str) -> Text { "bib {bib} isn't in the start list" }
+fn Caller.why_no_standing(self, bib: Str) -> RefusedCommand {
+  if @list.has(bib) { :no_start(bib) } else { :unlisted(bib) }
+}
 
 pub fn Caller.tell_status(edit self, boards: Int, beepers: Int) {
-  state = if @is_held { "HELD" } else { "running" }
-  runners = "{@plan.delay} min behind, {@plan.waiting_bibs().size} to start"
-  devices = "{boards.with_noun("board", "boards")}, {beepers.with_noun("beeper", "beepers")}"
-  @tell("{@day.show_clock(@last_tick)} {state}, {runners}, {devices}")
+  @tell(wording.status_line(@day.show_clock(@last_tick), @is_held, @plan, boards, beepers))
+}
+
+pub fn Caller.refuse(edit self, refused: RefusedCommand) {
+  claim has_only_replied(old self, self)
+
+  @tell(wording.refusal(refused, @plan, @day))
 }
 
 // Tells the official of a change that has to be saved.

@@ -37,6 +37,13 @@ fn Caller.outcomes(self) -> Text {
     .join(" ")
 }
 
+// Returns what `where` would reply.
+fn Caller.describe_standing(self, bib: Str) -> Text {
+  var asked = copy self
+  asked.tell_standing(bib)
+  asked.news.notices.pop() else panic("it always replies")
+}
+
 test "each start has its countdown, and empty minutes are silent" {
   var caller = usual_caller()
   expect caller.run_until(610m).size == 4 * 6
@@ -146,6 +153,18 @@ test "a hold is silent, and everyone then starts in their old order and spacing"
   caller.resume()
   expect caller.run_until(615m).size == 3 * 6
   expect caller.outcomes() == "a@600:given b@604:given c@605:given d@609:given"
+}
+
+test "a second hold, or a resume with no hold, only says so" {
+  var caller = usual_caller()
+  _ = caller.take_news()
+  caller.resume()
+  expect caller.take_news() == News { notices: ["the start isn't held"] }
+
+  caller.hold()
+  _ = caller.take_news()
+  caller.hold()
+  expect caller.take_news() == News { notices: ["the start is already held"] }
 }
 
 test "a hold that ends in a minute's last ten seconds waits for the next one" {

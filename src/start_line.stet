@@ -157,7 +157,7 @@ fn StartLine.obey(edit self, line: Str) {
 
 fn StartLine.swap(edit self, bibs: Str) {
   (first, second) = commands.split_bibs(bibs, @caller.plan.waiting_bibs()) catch e {
-    return @caller.refuse_swap(e.reason)
+    return @caller.refuse(:not_swapped(:bad_pair(e)))
   }
 
   @caller.swap(first, second)
