@@ -578,70 +578,3 @@ test "a course that's full for 24 hours takes no latecomer" {
   expect caller.take_news().notices == [reply]
   expect caller.plan.upcoming("b") == 99 * 60
 }
-
-type Who = a | b | c | d | e
-type Soon = Int where 598 <= it <= 615
-
-type Step =
-  | run(seconds: u8)
-  | stall(seconds: u8)
-  | set_clock_back(seconds: u8)
-  | hold
-  | resume
-  | late(Who)
-  | edit_row(Who, is_blue: Bool, listed: Soon?)
-  | remove_row(Who)
-
-// Returns the beeps that were played.
-fn Caller.take_step(edit self, step: Step) -> List<Beep> {
-  var list = copy @list
-  match step {
-    :run(seconds) => return @run_until(@last_tick + Int(seconds) * 1s)
-    :stall(seconds) =>
-      expect @tick(@last_tick.round_down(1s) + Int(seconds) * 1s + 500ms, [1]) is none
-    :set_clock_back(seconds) => expect @tick(@last_tick - Int(seconds) * 1s, [1]) is none
-    :hold => @hold()
-    :resume => @resume()
-    :late(who) => @fit_latecomer(who.name)
-    :edit_row(who, is_blue, listed) =>
-      list[who.name] = runner(who.name, if is_blue { "BLUE" } else { "RED" }, listed)
-    :remove_row(who) => _ = list.swap_remove(who.name)
-  }
-
-  if list != @list { @change_list(list) }
-  []
-}
-
-fn Caller.boxes(self) -> List<List<Runner>> {
-  List.filled_by(3, index => @plan.runners_at(@plan.next + index))
-}
-
-test "whatever happens, the report matches the beeps and keeps the interval" (steps: List<Step>) {
-  var caller = usual_caller()
-  var played = caller.run_until(598m)
-  for step in steps {
-    (before, was_held) = (caller.boxes(), caller.is_held)
-    beeps = caller.take_step(step)
-    if was_held or step is not :run(_) | :stall(_) {
-      expect beeps.is_empty()
-      for index, box in caller.boxes() { expect before[index].all(waiting => box.has(waiting)) }
-    }
-
-    played.append(beeps)
-  }
-
-  caller.resume()
-  while not caller.plan.waiting_bibs().is_empty() { played.append(caller.take_step(:run(60))) }
-
-  reported = caller.news.signals.filter(signal => signal.outcome is not :unscheduled)
-  expect reported.map(signal => signal.start) == caller.plan.starts.sorted_by(start => start.minute)
-  for index, signal in reported {
-    long_beeps = played.count(beep => beep.tone is :long and beep.due == signal.start.minute * 1m)
-    expect long_beeps == if signal.outcome is :given { 1 } else { 0 }
-    for earlier in reported[..index] {
-      if earlier.start.runner.course == signal.start.runner.course {
-        expect signal.start.minute - earlier.start.minute >= 2
-      }
-    }
-  }
-}

@@ -1,6 +1,7 @@
 // Generated races, in which the caller has to agree with the model after every step.
 import json
 import ./caller { Caller }
+import ./countdown { Beep }
 import ./helpers { list_of, runner, usual_day }
 import ./ledger { id_of }
 import ./model { Model }
@@ -12,7 +13,7 @@ import ./start_list { Runner }
 
 type Few = Int where 1 <= it <= 4
 type Who = a | b | c | d | e
-type Soon = Int where 598 <= it <= 612
+type Soon = Int where 598 <= it <= 615
 
 // How far past a whole second a stall ends.
 table Lateness | time: Duration {
@@ -72,6 +73,7 @@ type Race {
   beepers: List<Beeper>,
   replies: List<Reply> = [],
   ordered: List<Int> = [],  // the minutes whose long beep mustn't be sent again
+  beeps: List<Beep> = [],   // all that the caller has chosen
   rung: List<Int> = [],
   disk: Disk = :working,
   posted: Snapshot,
@@ -100,7 +102,10 @@ fn Race.tick(edit self, now: Duration) {
   ids = List.filled_by(@beepers.size, index => Int(index))
   beep = @caller.tick(now, ids)
   expect beep == @model.tick(now, ids)
-  if beep is some(sent) and sent.tone is :long { @send_long_beep(sent.minute, now) }
+  if beep is some(sent) {
+    @beeps.push(sent)
+    if sent.tone is :long { @send_long_beep(sent.minute, now) }
+  }
 
   for reply in @replies.filter(reply => reply.at <= now) {
     @caller.hear(reply.answer)
@@ -300,6 +305,53 @@ test "whatever happens, the caller agrees with the model" (
   var race = Race(Rules { boxes, interval }, beepers)
   for step in steps { race.take_step(step) }
   race.finish()
+}
+
+// None of these may take a runner out of a box, lose an answer or repeat a row of the report.
+type PlainStep = Step
+  where it is :run(_)
+    | :stall(_, _)
+    | :set_clock_back(_)
+    | :hold
+    | :resume
+    | :late(_)
+    | :edit_row(_, _, _)
+    | :remove_row(_)
+
+fn Race.boxes(self) -> List<List<Runner>> {
+  plan = @caller.plan
+  List.filled_by(plan.rules.boxes, index => plan.runners_at(plan.next + index))
+}
+
+// This goes by the boxes, the beeps and the report, since the model could share a mistake.
+test "whatever happens, the report matches the beeps and keeps the interval" (
+  steps: List<PlainStep>,
+) {
+  var race = Race(Rules { boxes: 3, interval: 2 }, [:plays])
+  for step in steps {
+    (before, was_held, seen) = (race.boxes(), race.caller.is_held, race.beeps.size)
+    race.take_step(step)
+    stands_still = was_held or step is not :run(_) | :stall(_, _)
+    if stands_still or step is :stall(_, :too_late) { expect race.beeps.size == seen }
+    if stands_still {
+      for index, box in race.boxes() { expect before[index].all(waiting => box.has(waiting)) }
+    }
+  }
+
+  race.finish()
+  reported = race.report.filter(signal => signal.outcome is not :unscheduled)
+  expect reported.map(signal => signal.start)
+    == race.caller.plan.starts.sorted_by(start => start.minute)
+  for index, signal in reported {
+    long_beeps =
+      race.beeps.count(beep => beep.tone is :long and beep.due == signal.start.minute * 1m)
+    expect long_beeps == if signal.outcome is :given { 1 } else { 0 }
+    for earlier in reported[..index] {
+      if earlier.start.runner.course == signal.start.runner.course {
+        expect signal.start.minute - earlier.start.minute >= 2
+      }
+    }
+  }
 }
 
 // Steps that are drawn freely seldom pile up on one runner, as these do.
