@@ -45,6 +45,10 @@ fn report(caller: HostProcess) -> List<Text> {
   caller.stdout().lines()[1..].map(row => row.split(',').list()[..3].join(" "))
 }
 
+// Returns the replies that have to outlast a crash. A reply comes after its change is saved, or
+// after a warning that it wasn't, so only those before the first such warning promise anything.
+fn promises_of(caller: HostProcess) -> Text { caller.stderr().cut_text("NOT SAVED").0 }
+
 test "the official's commands are answered" with scenarios {
   with_list(() => {
     caller = start_caller()
@@ -453,7 +457,7 @@ fn check_replies_outlast_a_restart(with_faults: fn(HostProcess)) {
     status = ask(second, "status")
     expect second.exit_code() is none
 
-    promised = copy first.stderr().cut_text("NOT SAVED").0
+    promised = promises_of(first)
     if promised.contains("bib 1 is fitted in") {
       expect ask(second, "late 1").contains("isn't late")
     }
@@ -634,7 +638,8 @@ test "an absent runner leaves the board at once, and gets no beep after a restar
   })
 }
 
-const ticket_list =
+// Cy has no time, and Di shares Bo's minute.
+const standings_list =
   "bib,name,course,start\n1,Ann,Blue,10:00\n2,Bo,Blue,10:02\n3,Cy,Blue,\n10,Di,Red,10:02\n"
 
 // Types the commands at a caller for that date, which has to give the reply, and returns its rows.
@@ -650,7 +655,7 @@ fn rows_on(date: Str, typed: Str, reply: Str) -> List<Text> {
 
 test "an absent runner's minute goes to a latecomer, and they come late themselves" with scenarios {
   with_list(() => {
-    write_file("list.csv", ticket_list)
+    write_file("list.csv", standings_list)
     expect rows_on("2099-06-01", "absent 1\nlate 3 10:01\nlate 3 10:00", "bib 1: absent, 10:00")
       == ["10:00,ABSENT,1,Ann,BLUE,"]
     expect saved_starts() == [
@@ -670,7 +675,7 @@ test "an absent runner's minute goes to a latecomer, and they come late themselv
 
 test "flagged runners are confirmed or struck out, even after their rows have gone" with scenarios {
   with_list(() => {
-    write_file("list.csv", ticket_list)
+    write_file("list.csv", standings_list)
     typed = "left 1\nabsent 2\nabsent 2\nabsent 3\nwhere 10"
     expect rows_on("2020-06-01", typed, "bib 10: unsure, 10:02") == [
       "10:00,MISSED,1,Ann,BLUE,the time passed before the runner was scheduled",
@@ -703,7 +708,7 @@ test "whatever fails, the standings that the official was told are the ones save
     wait(1s)
     rows = saved_starts()
     expect rows.size == 4
-    promised = copy caller.stderr().cut_text("NOT SAVED").0
+    promised = promises_of(caller)
     if promised.contains("bib 1: started") { expect rows.has("1,Ann,BLUE,09:02,started") }
     if promised.contains("bib 3: absent") { expect not rows.has("3,Cy,BLUE,09:04,waiting") }
     if promised.contains("bib 3 is fitted in") { expect rows.has("3,Cy,BLUE,09:06,waiting") }
@@ -749,11 +754,12 @@ test "whatever fails, a restart has moved both runners or neither, and nobody el
       before[2],
       "1,Ann,BLUE,09:08,waiting",
     ]
-    was_promised = first.stderr().cut_text("NOT SAVED").0.contains("bib 1: waiting")
+    was_promised = promises_of(first).contains("bib 1: waiting")
     expect saved_starts() == swapped or (not was_promised and saved_starts() == before)
   })
 }
 
+// Di's bib has a space in it, and Ed has no time.
 const swap_list = """
   bib,name,course,start
   1,Ann,Blue,10:00
@@ -819,6 +825,7 @@ test "runners whose times have passed can't swap" with scenarios {
   })
 }
 
+// Only Ann has a time.
 const late_list =
   "bib,name,course,start\n1,Ann,Blue,10:00\n4,Di,Blue,\n5,Ed,Blue,\n6,Flo,Blue,\n7,Gus,Red,\n"
 
