@@ -56,31 +56,32 @@ fn Backlog.collect(edit self) -> Batch? { @batch.take() }
 // Returns false if the wait is canceled.
 pub fn wait_until_closed() -> Bool { posted.wait_until(forever, () => Outbox.has_closed()) }
 
-locked port Losses = Tally { add, is_zero }
+// This is how the threads tell `record` that something couldn't be written.
+locked port Writes = Completeness { mark_lost, are_whole }
 
-type Tally { count: Int = 0 }
+type Completeness { is_whole: Bool = true }
 
-fn Tally.add(edit self) { @count += 1 }
+fn Completeness.mark_lost(edit self) { @is_whole = false }
 
-fn Tally.is_zero(self) -> Bool { @count == 0 }
+fn Completeness.are_whole(self) -> Bool { @is_whole }
 
 // Writes what `body` posts to the outbox, and returns whether all of it was written.
 pub fn record<E: Copy>(state_folder: Path, body: concurrent fn() fails E) -> Bool {
   claim never uses Unsaved.post except [write_reports]
   claim never uses files except [body, save_states, io.sync, files.read]
 
-  with Unsaved = Backlog {}, Losses = Tally {} {
+  with Unsaved = Backlog {}, Writes = Completeness {} {
     cores.each(4, core => match core {
       0 => {
         body()
         Outbox.close()
       }
-      1 => if not write_reports() { Losses.add() }
-      2 => if not save_states(state_folder) { Losses.add() }
+      1 => if not write_reports() { Writes.mark_lost() }
+      2 => if not save_states(state_folder) { Writes.mark_lost() }
       else => say_notices()
     })
 
-    Losses.is_zero()
+    Writes.are_whole()
   }
 }
 
