@@ -5,56 +5,55 @@
 import cores
 import io
 import printf
-import tasks
 import unix
+import ./backlog { Backlog, Mergeable }
 import ./report_output { ReportOutput }
 import ./saved
 
-pub data Batch { report: Text = "", state: saved.State? = none, notices: List<Text> = [] }
+// Each thread writes one layer of a batch, and passes on the rest.
+pub data Batch { report: Text, changes: Changes = Changes {} }
 
-const posted = tasks.Notify.new()
+pub data Changes { state: saved.State? = none, notices: Notices = Notices {} }
 
-pub locked port Outbox = Backlog { post, close, has_closed, is_ready, collect }
-locked port Unsaved = Backlog { post, close, is_ready, collect }
-locked port Unsaid = Backlog { post, close, is_ready, collect }
+pub data Notices { lines: List<Text> = [] }
 
-default Outbox = Backlog {}
-default Unsaid = Backlog {}
+pub Batch is Mergeable {
+  fn merged(take self, take later: Batch) -> Batch {
+    // No row is lost in a merge, and the latest state is the one that's kept.
+    claim result.report == old @report + old later.report
+    claim result.changes.state == (old later.changes.state else old @changes.state)
 
-// Whatever is posted while a thread is busy is merged into one batch.
-type Backlog { batch: Batch? = none, is_closed: Bool = false }
-
-fn Backlog.post(edit self, take more: Batch) {
-  // No row is lost in a merge, and the latest state is the one that's kept.
-  claim @batch is some(merged)
-    and if old @batch is some(earlier) {
-      merged.report == earlier.report + old more.report
-        and merged.state == if old more.state is none { earlier.state } else { old more.state }
-    } else {
-      merged.report == old more.report and merged.state == old more.state
-    }
-
-  var batch = @batch.take() else Batch {}
-  batch.report.add(more.report)
-  if more.state is not none { batch.state = take more.state }
-  batch.notices.append(take more.notices)
-  @batch = batch
-  posted.wake_all()
+    @report.add(later.report)
+    Batch { report: take @report, changes: @changes.merged(later.changes) }
+  }
 }
 
-fn Backlog.close(edit self) {
-  @is_closed = true
-  posted.wake_all()
+pub Changes is Mergeable {
+  fn merged(take self, take later: Changes) -> Changes {
+    claim result.state == (old later.state else old @state)
+
+    Changes { state: later.state else @state, notices: @notices.merged(later.notices) }
+  }
 }
 
-fn Backlog.has_closed(self) -> Bool { @is_closed }
+pub Notices is Mergeable {
+  fn merged(take self, take later: Notices) -> Notices {
+    @lines.append(later.lines)
+    self
+  }
+}
 
-fn Backlog.is_ready(self) -> Bool { @is_closed or @batch is not none }
+pub locked port Outbox = Backlog<Batch> { post, close, has_closed, is_ready, collect }
+locked port Unsaved = Backlog<Changes> { post, close, is_ready, collect }
+locked port Unsaid = Backlog<Notices> { post, close, is_ready, collect }
 
-fn Backlog.collect(edit self) -> Batch? { @batch.take() }
+// A process has one of each. A `with` in `record` wouldn't reach the calls that its `body` makes.
+default Outbox = Backlog<Batch>.new()
+default Unsaved = Backlog<Changes>.new()
+default Unsaid = Backlog<Notices>.new()
 
 // Returns false if the wait is canceled.
-pub fn wait_until_closed() -> Bool { posted.wait_until(forever, () => Outbox.has_closed()) }
+pub fn wait_until_closed() -> Bool { backlog.wait_until(() => Outbox.has_closed()) }
 
 // This is how the threads tell `record` that something couldn't be written.
 locked port Writes = Completeness { mark_lost, are_whole }
@@ -70,7 +69,7 @@ pub fn record<E: Copy>(state_folder: Path, body: concurrent fn() fails E) -> Boo
   claim never uses Unsaved.post except [write_reports]
   claim never uses files except [body, save_states, io.sync, files.read]
 
-  with Unsaved = Backlog {}, Writes = Completeness {} {
+  with Writes = Completeness {} {
     cores.each(4, core => match core {
       0 => {
         body()
@@ -101,16 +100,16 @@ fn write_reports() -> Bool {
   // A state is passed on only after the rows that came with it have gone to the report.
   claim before Unsaved.post(passed) {
     last Outbox.collect returned some(batch)
-      and batch.state == passed.state
+      and batch.changes.state == passed.state
       and last write_report(_, rows) returned _
       and rows == batch.report
   }
 
   var output = ReportOutput(), is_whole = true
-  while posted.wait_until(forever, () => Outbox.is_ready()) {
+  while backlog.wait_until(() => Outbox.is_ready()) {
     batch = Outbox.collect() else break
     if not write_report(edit output, batch.report) { is_whole = false }
-    Unsaved.post(Batch { state: batch.state, notices: batch.notices })
+    Unsaved.post(batch.changes)
   }
 
   Unsaved.close()
@@ -120,14 +119,14 @@ fn write_reports() -> Bool {
 fn save_states(folder: Path) -> Bool {
   claim say never called
   claim before saved.save(_, state) {
-    last Unsaved.collect returned some(batch) and batch.state == state
+    last Unsaved.collect returned some(changes) and changes.state == state
   }
 
   var is_saved = true
-  while posted.wait_until(forever, () => Unsaved.is_ready()) {
-    batch = Unsaved.collect() else break
-    if batch.state is some(state) { is_saved = save(folder, state) }
-    Unsaid.post(Batch { notices: batch.notices })
+  while backlog.wait_until(() => Unsaved.is_ready()) {
+    changes = Unsaved.collect() else break
+    if changes.state is some(state) { is_saved = save(folder, state) }
+    Unsaid.post(changes.notices)
   }
 
   Unsaid.close()
@@ -135,9 +134,9 @@ fn save_states(folder: Path) -> Bool {
 }
 
 fn say_notices() {
-  while posted.wait_until(forever, () => Unsaid.is_ready()) {
-    batch = Unsaid.collect() else break
-    say(batch.notices)
+  while backlog.wait_until(() => Unsaid.is_ready()) {
+    notices = Unsaid.collect() else break
+    say(notices.lines)
   }
 }
 
@@ -162,7 +161,7 @@ fn write_report(edit output: ReportOutput, rows: Str) -> Bool {
   true
 }
 
-pub fn tell(take notice: Text) { Unsaid.post(Batch { notices: [notice] }) }
+pub fn tell(take notice: Text) { Unsaid.post(Notices { lines: [notice] }) }
 
 // This is one write, so that a reply can't get through without the warning before it.
 fn say(notices: [Text]) {

@@ -10,7 +10,7 @@ import ./commands
 import ./devices { Devices }
 import ./lines { Lines }
 import ./list_watcher { Updates }
-import ./recorder { Batch, Outbox }
+import ./recorder { Batch, Changes, Notices, Outbox }
 import ./signals
 
 type StartLine {
@@ -174,7 +174,9 @@ fn StartLine.post_news(edit self) {
   if news == News {} { return }
   Outbox.post(Batch {
     report: signals.report_rows(news.signals, @caller.day),
-    state: if news.has_changed { @caller.state() } else { none },
-    notices: news.notices,
+    changes: Changes {
+      state: if news.has_changed { @caller.state() } else { none },
+      notices: Notices { lines: news.notices },
+    },
   })
 }
