@@ -6,8 +6,8 @@ import tasks
 import unix
 import ./countdown { Tone }
 import ./link { Link }
+import ./notices
 import ./protocol { Order }
-import ./recorder
 
 // The caller works out each beep's deadline from the latest of these reports. After a stall that
 // may be a whole interval old, which is lost from the beep's 250 ms.
@@ -47,7 +47,7 @@ pub fn run(caller: settings.Peer) {
   var last_problem = ""
   loop {
     follow(caller, edit last_problem) catch error.Error(e) {
-      if "{e}" != last_problem { recorder.tell("NO CONNECTION: {e}") }
+      if "{e}" != last_problem { notices.post("NO CONNECTION: {e}") }
       last_problem = "{e}"
     }
 
@@ -65,7 +65,7 @@ fn follow(caller: settings.Peer, edit last_problem: Text) {
 
     for message in connection.receive(report_at - Clock.monotonic()) {
       if message is :beep(order) { obey(order, connection) }
-      if not last_problem.is_empty() { recorder.tell("connected") }
+      if not last_problem.is_empty() { notices.post("connected") }
       last_problem.clear()
     }
   }

@@ -12,8 +12,8 @@ import ./beeper
 import ./board
 import ./caller { Caller }
 import ./entries
+import ./notices
 import ./race_day { RaceDay }
-import ./recorder
 import ./results
 import ./saved
 import ./schedule { Minutes, Rules, Schedule }
@@ -105,7 +105,7 @@ fn run(command: Command) -> u8 {
   match command {
     :call(list, options) => return call(list.path(), options)
     :board(box, device) => board.run(device.caller, box)
-    :beeper(device) => recorder.with_notices(() => beeper.run(device.caller))
+    :beeper(device) => notices.print_during(() => beeper.run(device.caller))
     :starts(options) => print_starts(options.state.path())
   }
 

@@ -4,9 +4,8 @@
 // slow print or rename stops every task of its thread, even in `cores.without_blocking`.
 import cores
 import io
-import printf
-import unix
 import ./backlog { Backlog, Mergeable }
+import ./notices { Notices, Unsaid }
 import ./report_output { ReportOutput }
 import ./saved
 
@@ -14,8 +13,6 @@ import ./saved
 pub data Batch { report: Text, changes: Changes = Changes {} }
 
 pub data Changes { state: saved.State? = none, notices: Notices = Notices {} }
-
-pub data Notices { lines: List<Text> = [] }
 
 pub Batch is Mergeable {
   fn merged(take self, take later: Batch) -> Batch {
@@ -36,21 +33,12 @@ pub Changes is Mergeable {
   }
 }
 
-pub Notices is Mergeable {
-  fn merged(take self, take later: Notices) -> Notices {
-    @lines.append(later.lines)
-    self
-  }
-}
-
 pub locked port Outbox = Backlog<Batch> { post, close, has_closed, is_ready, collect }
 locked port Unsaved = Backlog<Changes> { post, close, is_ready, collect }
-locked port Unsaid = Backlog<Notices> { post, close, is_ready, collect }
 
-// A process has one of each. A `with` in `record` wouldn't reach the calls that its `body` makes.
+// A `with` in `record` wouldn't reach the calls that its `body` makes.
 default Outbox = Backlog<Batch>.new()
 default Unsaved = Backlog<Changes>.new()
-default Unsaid = Backlog<Notices>.new()
 
 // Returns false if the wait is canceled.
 pub fn wait_until_closed() -> Bool { backlog.wait_until(() => Outbox.has_closed()) }
@@ -77,25 +65,17 @@ pub fn record<E: Copy>(state_folder: Path, body: concurrent fn() fails E) -> Boo
       }
       1 => if not write_reports() { Writes.mark_lost() }
       2 => if not save_states(state_folder) { Writes.mark_lost() }
-      else => say_notices()
+      else => notices.print_until_closed()
     })
 
     Writes.are_whole()
   }
 }
 
-// Writes what `body` passes to `tell`, for a command that has no report or state.
-pub fn with_notices<E: Copy>(body: concurrent fn() fails E) {
-  cores.each(2, core => {
-    if core == 1 { return say_notices() }
-    body()
-    Unsaid.close()
-  })
-}
-
 fn write_reports() -> Bool {
   // The report waits for neither the state's disk nor the official's terminal.
-  claim saved.save never called and say never called
+  claim saved.save never called
+  claim never uses Stderr
 
   // A state is passed on only after the rows that came with it have gone to the report.
   claim before Unsaved.post(passed) {
@@ -117,7 +97,7 @@ fn write_reports() -> Bool {
 }
 
 fn save_states(folder: Path) -> Bool {
-  claim say never called
+  claim never uses Stderr
   claim before saved.save(_, state) {
     last Unsaved.collect returned some(changes) and changes.state == state
   }
@@ -133,17 +113,10 @@ fn save_states(folder: Path) -> Bool {
   is_saved
 }
 
-fn say_notices() {
-  while backlog.wait_until(() => Unsaid.is_ready()) {
-    notices = Unsaid.collect() else break
-    say(notices.lines)
-  }
-}
-
 // A save that fails is made up for by the next, which comes within a minute or at the stop.
 fn save(folder: Path, state: saved.State) -> Bool {
   saved.save(folder, state) catch e {
-    tell("NOT SAVED, so a restart would forget the latest changes: {e}")
+    notices.post("NOT SAVED, so a restart would forget the latest changes: {e}")
     return false
   }
 
@@ -154,18 +127,9 @@ fn save(folder: Path, state: saved.State) -> Bool {
 fn write_report(edit output: ReportOutput, rows: Str) -> Bool {
   if rows.is_empty() { return true }
   output.add(rows) catch e {
-    for row in rows.lines() { tell("not in the report ({e.reason}): {row}") }
+    for row in rows.lines() { notices.post("not in the report ({e.reason}): {row}") }
     return false
   }
 
   true
-}
-
-pub fn tell(take notice: Text) { Unsaid.post(Notices { lines: [notice] }) }
-
-// This is one write, so that a reply can't get through without the warning before it.
-fn say(notices: [Text]) {
-  if notices.is_empty() { return }
-  lines = notices.map(notice => printf.replace_control_chars(notice)).join("\n")
-  _ = Stderr.write(lines + "\n")  // If this fails, there's nowhere left to say so.
 }

@@ -10,7 +10,8 @@ import ./commands
 import ./devices { Devices }
 import ./lines { Lines }
 import ./list_watcher { Updates }
-import ./recorder { Batch, Changes, Notices, Outbox }
+import ./notices { Notices }
+import ./recorder { Batch, Changes, Outbox }
 import ./signals
 
 type StartLine {
