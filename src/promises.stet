@@ -24,9 +24,9 @@ spec fn is_blocked(plan: Schedule, list: StartList, row: Runner, minute: Int) ->
   }
 }
 
-// Every listed time that has passed is flagged, unless it needs no flag or its runner has a passed
-// start that's struck out. No time to come is flagged, and one that isn't dealt with is remembered
-// as a clash.
+// Every listed time that has passed is flagged, unless its row was booked or set aside, or its
+// runner has had another start, even one that's struck out. No time to come is flagged, and one
+// that has left its runner without a start is remembered as a clash, unless its row is set aside.
 pub spec fn flags_the_passed(plan: Schedule, list: StartList, flags: Flags, known: Ledger) -> Bool {
   flags_none_early(plan, list, flags) and every bib, row in list {
     if row.listed is some(listed) {
@@ -68,7 +68,8 @@ pub spec fn flags_the_clashed(
   }
 }
 
-// Each of the `clashed` times that has passed is flagged, unless its row needs no flag.
+// Each of the `clashed` times that has passed is flagged, unless its row needs no flag. This is
+// `flags_the_clashed` for a step that runs after the schedule has already moved on.
 pub spec fn flags_the_overdue(
   clashed: Map<Text, Minute>,
   plan: Schedule,
