@@ -115,7 +115,7 @@ These are proved too:
 - A swap is made just when the rules allow it. It moves both runners or neither, and nobody else.
 - A hold delays all waiting runners equally, keeps each in their box or behind the boxes, and allows no beep until `resume`.
 - No beep is chosen for a minute in which nobody starts, or twice in one run.
-- Every start that falls due is passed on for the report. So is a listed time that passes while its runner has no start at all.
+- Every start that falls due is passed on for the report. So is a runner whose listed time passes, if they've never had a start.
 - A start counts as given only if a beeper says that it played that minute's long beep, which this program's beeper says only after writing its bell.
 - A state is saved only after the attempt to write the report rows that came with it.
 - Everyone with a start that isn't struck out is among the standings exactly once, and never as absent. A passed start counts until the official strikes it out, through any change of list.
